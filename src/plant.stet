@@ -1,0 +1,76 @@
+// The terminals of a district, and how they were wired before anybody recorded any work. Every
+// technician starts with the same plant.
+import ./wiring { Connection, Step, Terminal, Wiring }
+
+// A line starts at the exchange, passes through pairs in cabinets, and ends at a house.
+pub type Role = exchange | pair | house
+
+pub type PlantError =
+  | named_twice(Text)
+  | unknown(Text)
+  | joined_to_itself(Text)
+  | past_a_house(Text)
+  | into_the_exchange(Text)
+  | side_in_use(from: Text, to: Text)
+
+pub PlantError is Shown {
+  fn text(self) -> Text {
+    match self {
+      :named_twice(name) => "there's already a terminal named {name}"
+      :unknown(name) => "there's no terminal named {name}"
+      :joined_to_itself(name) => "{name} can't be joined to itself"
+      :past_a_house(name) => "{name} is a house, so a line can't go on from it"
+      :into_the_exchange(name) => "{name} is at the exchange, so a line can't lead to it"
+      :side_in_use(from, to) => "{from} can't be wired to {to}, as one of those sides is in use"
+    }
+  }
+}
+
+pub type Plant {
+  pub readonly roles: List<Role> = [],
+  pub readonly wiring: Wiring = Wiring.new(),
+  names: List<Text> = [],
+  by_name: Map<Text, Terminal> = Map(),
+}
+
+pub fn Plant.new() -> Plant { Plant {} }
+
+pub fn Plant.add(edit self, name: Str, role: Role) -> ignorable Terminal {
+  if @by_name.has(name) { fail PlantError.named_twice(name) }
+  terminal = @names.size
+  @names.push(name)
+  @roles.push(role)
+  @by_name[name] = terminal
+  terminal
+}
+
+pub fn Plant.name(self, terminal: Terminal) -> Str { @names[terminal] }
+
+pub fn Plant.find(self, name: Str) -> Terminal {
+  @by_name.get(name) else fail PlantError.unknown(name)
+}
+
+// Returns the connection between two terminals, if a line could run that way.
+pub fn Plant.connection(self, from: Terminal, to: Terminal) -> Connection {
+  if from == to { fail PlantError.joined_to_itself(@name(from)) }
+  if @roles[from] == :house { fail PlantError.past_a_house(@name(from)) }
+  if @roles[to] == :exchange { fail PlantError.into_the_exchange(@name(to)) }
+  Connection { from, to }
+}
+
+// Returns a step for each terminal of a route and the next one.
+pub fn Plant.steps(self, action: wiring.Action, route: [Terminal]) -> List<Step> {
+  var steps = List<Step>()
+  for at in 1..route.size {
+    steps.push(Step { action, connection: @connection(route[at - 1], route[at]) })
+  }
+
+  steps
+}
+
+// Adds a route to the wiring that everybody starts with.
+pub fn Plant.wire(edit self, route: [Terminal]) {
+  if @wiring.apply(@steps(:connect, route)) is some(Step { connection, .. }) {
+    fail PlantError.side_in_use(@name(connection.from), @name(connection.to))
+  }
+}
