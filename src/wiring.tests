@@ -1,10 +1,4 @@
-fn connect(from: Terminal, to: Terminal) -> Step {
-  Step { action: :connect, connection: Connection { from, to } }
-}
-
-fn disconnect(from: Terminal, to: Terminal) -> Step {
-  Step { action: :disconnect, connection: Connection { from, to } }
-}
+import ./samples { connect, disconnect }
 
 fn wired(steps: [Step]) -> Wiring {
   var wiring = Wiring.new()

@@ -1,0 +1,101 @@
+// What technicians write down, what each of them knew at the time, and when two records clash.
+import ./wiring { Connection, Side, Step, Terminal }
+
+// A technician's position in the crew.
+pub type Author = Size
+
+// Names a record by how many its author had written before it.
+pub data Id { author: Author, index: Size }
+
+pub Id is Ordered
+
+// Says which records somebody has, as a count for each author. That's enough, since nobody keeps
+// a record without all of its author's earlier ones.
+pub data Version { counts: List<Size> }
+
+pub fn Version.count(self, author: Author) -> Size { @counts.get(author) else 0 }
+
+pub fn Version.has(self, id: Id) -> Bool { id.index < @count(id.author) }
+
+// What somebody found at a terminal: where the wire on each side leads, or none for a bare side.
+pub data Observation { terminal: Terminal, from: Terminal?, to: Terminal? }
+
+pub type Work = job(List<Step>) | observation(Observation)
+
+// `seen` is all that the author had when they wrote it.
+pub data Record { author: Author, seen: Version, work: Work }
+
+pub fn Record.id(self) -> Id { Id { author: @author, index: @seen.count(@author) } }
+
+// What an observation says is on one side.
+pub data Finding { side: Side, connection: Connection? }
+
+// A wire that's followed tells of the side at its far end too.
+pub fn Observation.findings(self) -> List<Finding> {
+  incoming = @from.map(from => Connection { from, to: @terminal })
+  outgoing = @to.map(to => Connection { from: @terminal, to })
+  var findings: List<Finding> = [
+    Finding { side: Side { terminal: @terminal, facing: :exchange }, connection: incoming },
+    Finding { side: Side { terminal: @terminal, facing: :house }, connection: outgoing },
+  ]
+
+  if incoming is some(wire) {
+    findings.push(Finding { side: wire.start(), connection: wire })
+  }
+
+  if outgoing is some(wire) {
+    findings.push(Finding { side: wire.end(), connection: wire })
+  }
+
+  findings
+}
+
+// The sides that the work changes or reports on. One may be listed more than once.
+pub fn Work.sides(self) -> List<Side> {
+  match self {
+    :job(steps) => steps.flat_map(step => [step.connection.start(), step.connection.end()])
+    :observation(observation) => observation.findings().map(finding => finding.side)
+  }
+}
+
+pub fn Work.names(self, terminal: Terminal) -> Bool {
+  match self {
+    :job(steps) =>
+      steps.any(step => step.connection.from == terminal or step.connection.to == terminal)
+    :observation(seen) => seen.terminal == terminal or seen.from == terminal or seen.to == terminal
+  }
+}
+
+// Whether two pieces of work can't both be trusted, if nobody knows which of them came first.
+pub fn Work.conflicts_with(self, other: Work) -> Bool {
+  claim result == (@overlaps(other) or other.overlaps(self) or @contradicts(other))
+
+  match (self, other) {
+    (:job(steps), _) => any_names(steps, other)
+    (_, :job(steps)) => any_names(steps, self)
+    (:observation(a), :observation(b)) => a.disagrees_with(b)
+  }
+}
+
+// Whether this is a job that names a terminal which the other work names too.
+pub spec fn Work.overlaps(self, other: Work) -> Bool {
+  self is :job(steps) and any step in steps {
+    other.names(step.connection.from) or other.names(step.connection.to)
+  }
+}
+
+// Whether these are two observations that found different things on one side.
+pub spec fn Work.contradicts(self, other: Work) -> Bool {
+  self is :observation(a) and other is :observation(b) and any x in a.findings() {
+    any y in b.findings() { x.side == y.side and x.connection != y.connection }
+  }
+}
+
+fn any_names(steps: [Step], work: Work) -> Bool {
+  steps.any(step => work.names(step.connection.from) or work.names(step.connection.to))
+}
+
+fn Observation.disagrees_with(self, other: Observation) -> Bool {
+  others = other.findings()
+  @findings().any(a => others.any(b => a.side == b.side and a.connection != b.connection))
+}

@@ -1,0 +1,29 @@
+import ./samples { connect, disconnect, found }
+
+fn conflict(a: Work, b: Work) -> Bool {
+  expect a.conflicts_with(b) == b.conflicts_with(a)
+  a.conflicts_with(b)
+}
+
+test "jobs conflict if they name the same terminal, on either side" {
+  expect conflict(:job([connect(0, 2)]), :job([connect(1, 2)]))
+  expect conflict(:job([connect(0, 2)]), :job([connect(2, 4)]))
+  expect conflict(:job([connect(0, 2)]), :job([connect(0, 2)]))
+  expect conflict(:job([connect(1, 3), disconnect(0, 2)]), :job([connect(5, 6), connect(2, 4)]))
+  expect not conflict(:job([connect(0, 2)]), :job([connect(1, 3)]))
+}
+
+test "a job conflicts with an observation of its terminal, or of a wire to it" {
+  expect conflict(:job([connect(0, 2)]), found(none, 2, none))
+  expect conflict(:job([connect(0, 2)]), found(2, 3, none))
+  expect conflict(:job([connect(0, 2)]), found(none, 1, 2))
+  expect not conflict(:job([connect(0, 2)]), found(1, 3, 4))
+}
+
+test "observations only conflict if they disagree about a side" {
+  expect not conflict(found(0, 2, 4), found(0, 2, 4))
+  expect not conflict(found(0, 2, 4), found(2, 4, none))
+  expect conflict(found(0, 2, 4), found(1, 2, 4))
+  expect conflict(found(0, 2, 4), found(none, 4, none))
+  expect conflict(found(0, 2, none), found(0, 3, none))
+}
