@@ -1,10 +1,4 @@
-import ./samples { ann, bob, connect, cy, first_of, written }
-
-fn history_of(records: [Record]) -> History {
-  var history = History.new(3)
-  for record in records { history.add(record) }
-  history
-}
+import ./samples { ann, bob, connect, cy, first_of, history_of, written }
 
 test "a record waits for all that its author had, and is only taken once" {
   first = written(ann, [0, 0, 0], :job([connect(0, 2)]))

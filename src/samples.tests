@@ -1,6 +1,7 @@
 // Short ways to write work and records in tests.
+import ./history { History }
 import ./records { Author, Id, Observation, Record, Version, Work }
-import ./wiring { Connection, Step, Terminal }
+import ./wiring { Connection, Step, Terminal, Wiring }
 
 pub const ann: Author = 0
 pub const bob: Author = 1
@@ -23,3 +24,15 @@ pub fn written(author: Author, seen: [Size], work: Work) -> Record {
 }
 
 pub fn first_of(author: Author) -> Id { Id { author, index: 0 } }
+
+pub fn wired(steps: [Step]) -> Wiring {
+  var wiring = Wiring.new()
+  expect wiring.apply(steps) is none
+  wiring
+}
+
+pub fn history_of(records: [Record]) -> History {
+  var history = History.new(3)
+  for record in records { history.add(record) }
+  history
+}

@@ -1,10 +1,4 @@
-import ./samples { connect, disconnect }
-
-fn wired(steps: [Step]) -> Wiring {
-  var wiring = Wiring.new()
-  expect wiring.apply(steps) is none
-  wiring
-}
+import ./samples { connect, disconnect, wired }
 
 test "a swap frees a side and uses it again" {
   var wiring = wired([connect(0, 2), connect(1, 3)])

@@ -1,0 +1,127 @@
+// Merges a history into what a technician sees: the accepted wiring, the records that were set
+// aside, and the sides that those leave in doubt.
+import ./history { History, clash, filed }
+import ./records { Id, Observation, Record, Work }
+import ./wiring { Side, Step, Terminal, Wiring }
+
+// Why a record was set aside.
+pub type Reason =
+  | clashes_with(Id)
+  | depends_on(Id, Terminal)  // The job used a terminal which that record left disputed.
+  | misfit(Step)
+
+pub type View {
+  pub readonly wiring: Wiring,
+  pub readonly set_aside: Map<Id, Reason> = Map(),
+  // The sides that nobody can vouch for, each with the records that put it in doubt.
+  pub readonly doubts: Map<Side, Causes> = Map(),
+}
+
+type Causes = List<Id> where it.size > 0
+
+pub fn merge(start: Wiring, history: History) -> View {
+  claim every a: Id {
+    every b: Id {
+      if clash(history.chains, a, b) { result.set_aside.has(a) }
+    }
+  }
+
+  var view = View { wiring: start }
+  order = history.in_order()
+  for at, id in order {
+    invariant every done in order[..at] {
+      if history.rivals.has(done) { view.set_aside.has(done) }
+    }
+
+    prove filed(history.chains, id) is some(record) and record.id() == id
+    view.add(history.record(id), history.rivals.get(id))
+  }
+
+  view
+}
+
+pub fn View.is_disputed(self, terminal: Terminal) -> Bool {
+  claim result == any facing: wiring.Facing { @doubts.has(Side { terminal, facing }) }
+
+  @doubts.has(Side { terminal, facing: :exchange })
+    or @doubts.has(Side { terminal, facing: :house })
+}
+
+// The records that put either side of a terminal in doubt, in the order that they did.
+pub fn View.causes(self, terminal: Terminal) -> List<Id> {
+  var causes = Set<Id>()
+  for facing in wiring.Facing.all {
+    if @doubts.get(Side { terminal, facing }) is some(ids) { causes.extend(ids) }
+  }
+
+  causes.into_list()
+}
+
+// Says why a job couldn't be accepted next, if it clashes with nothing.
+pub fn View.objection(self, steps: [Step]) -> Reason? {
+  claim (result is none) == @has_room_for(steps)
+
+  for step in steps {
+    for terminal in [step.connection.from, step.connection.to] {
+      if @is_disputed(terminal) { return :depends_on(@latest_cause(terminal), terminal) }
+    }
+  }
+
+  @wiring.first_misfit(steps).map(step => Reason.misfit(step))
+}
+
+pub spec fn View.has_room_for(self, steps: [Step]) -> Bool {
+  (every step in steps {
+    not @is_disputed(step.connection.from) and not @is_disputed(step.connection.to)
+  }) and every at, step in steps { @wiring.allows(steps[..at], step) }
+}
+
+fn View.latest_cause(self, terminal: Terminal) -> Id {
+  @causes(terminal).last() else panic("a disputed terminal has a cause")
+}
+
+// Merges the next record. `rival` is one that it clashes with, if there's any.
+pub fn View.add(edit self, record: Record, rival: Id?) {
+  spec is_accepted = rival is none
+    and if record.work is :job(steps) { (old self).has_room_for(steps) } else { true }
+
+  // A record that's set aside changes no connection, and every side that it names is in doubt.
+  claim if not is_accepted {
+    @set_aside.has(record.id())
+      and identical(@wiring, old @wiring)
+      and every side in record.work.sides() { @doubts.has(side) }
+  }
+
+  claim if is_accepted { identical(@set_aside, old @set_aside) }
+  claim every id, _ in old @set_aside { @set_aside.has(id) }
+
+  // A job that's accepted takes all of its steps.
+  claim if is_accepted and record.work is :job(steps) {
+    every side: Side { @wiring.at(side) == (old @wiring).after(steps, side) }
+  }
+
+  // A job never lifts a doubt.
+  claim if not is_accepted or record.work is :job(_) {
+    every side, _ in old @doubts { @doubts.has(side) }
+  }
+
+  if rival is some(other) { return @put_aside(record, :clashes_with(other)) }
+
+  match record.work {
+    :job(steps) => {
+      if @objection(steps) is some(reason) { return @put_aside(record, reason) }
+      if @wiring.apply(steps) is not none { panic("a job that nothing objects to fits") }
+    }
+    :observation(_) => {}
+  }
+}
+
+fn View.put_aside(edit self, record: Record, reason: Reason) {
+  @set_aside[record.id()] = reason
+  for side in record.work.sides() { cast_doubt(edit @doubts, side, record.id()) }
+}
+
+fn cast_doubt(edit doubts: Map<Side, Causes>, side: Side, cause: Id) {
+  edit causes = doubts.get_or_insert(side, [cause])
+  if causes.last() != cause { causes.push(cause) }
+}

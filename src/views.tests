@@ -1,0 +1,58 @@
+// Terminals 0 and 1 are at the exchange, 2 to 5 are pairs, and 6 and 7 are houses.
+import ./samples { ann, bob, connect, cy, disconnect, first_of, history_of, wired, written }
+
+fn start() -> Wiring {
+  wired([connect(0, 2), connect(2, 6), connect(1, 3), connect(3, 7)])
+}
+
+fn move(line: Terminal, from: Terminal, to: Terminal, house: Terminal) -> Work {
+  :job([disconnect(line, from), disconnect(from, house), connect(line, to), connect(to, house)])
+}
+
+fn merged(records: [Record]) -> View { merge(start(), history_of(records)) }
+
+fn View.disputed(self) -> List<Int> {
+  [0, 1, 2, 3, 4, 5, 6, 7].filter(terminal => @is_disputed(terminal))
+}
+
+// Both lines are moved onto pair 4.
+fn rival_moves() -> List<Record> {
+  [written(ann, [0, 0, 0], move(0, 2, 4, 6)), written(bob, [0, 0, 0], move(1, 3, 4, 7))]
+}
+
+test "swaps on different pairs are both accepted" {
+  view =
+    merged([written(ann, [0, 0, 0], move(0, 2, 4, 6)), written(bob, [0, 0, 0], move(1, 3, 5, 7))])
+  expect view.wiring == wired([connect(0, 4), connect(4, 6), connect(1, 5), connect(5, 7)])
+  expect view.set_aside.is_empty() and view.disputed() == []
+}
+
+test "two swaps that claim one pair are both set aside whole" {
+  view = merged(rival_moves())
+  expect view.wiring == start()
+  expect view.set_aside[first_of(ann)] == :clashes_with(first_of(bob))
+  expect view.set_aside[first_of(bob)] == :clashes_with(first_of(ann))
+  expect view.disputed() == [0, 1, 2, 3, 4, 6, 7]
+  expect view.causes(2) == [first_of(ann)] and view.causes(4) == [first_of(ann), first_of(bob)]
+}
+
+test "jobs built on a clashing one are set aside in turn, and unrelated ones aren't" {
+  view = merged(
+    rival_moves() + [
+      written(cy, [1, 0, 0], :job([connect(2, 5)])),
+      written(cy, [1, 0, 1], :job([connect(5, 8)])),
+      written(ann, [1, 0, 0], :job([connect(9, 10)])),
+    ]
+  )
+  expect view.set_aside[first_of(cy)] == :depends_on(first_of(ann), 2)
+  expect view.set_aside[Id { author: cy, index: 1 }] == :depends_on(first_of(cy), 5)
+  expect view.set_aside.size == 4 and view.is_disputed(8)
+  expect view.wiring
+    == wired([connect(0, 2), connect(2, 6), connect(1, 3), connect(3, 7), connect(9, 10)])
+}
+
+test "a job that doesn't fit the wiring is set aside" {
+  view = merged([written(ann, [0, 0, 0], :job([connect(4, 5), connect(5, 6)]))])
+  expect view.set_aside[first_of(ann)] == :misfit(connect(5, 6))
+  expect view.wiring == start() and view.disputed() == [4, 5, 6]
+}
