@@ -19,6 +19,7 @@ pub fn Version.has(self, id: Id) -> Bool { id.index < @count(id.author) }
 
 // What somebody found at a terminal: where the wire on each side leads, or none for a bare side.
 pub data Observation { terminal: Terminal, from: Terminal?, to: Terminal? }
+  where from != terminal and to != terminal
 
 pub type Work = job(List<Step>) | observation(Observation)
 
@@ -27,13 +28,17 @@ pub data Record { author: Author, seen: Version, work: Work }
 
 pub fn Record.id(self) -> Id { Id { author: @author, index: @seen.count(@author) } }
 
+pub fn Observation.incoming(self) -> Connection? { Connection { from: try @from, to: @terminal } }
+
+pub fn Observation.outgoing(self) -> Connection? { Connection { from: @terminal, to: try @to } }
+
 // What an observation says is on one side.
 pub data Finding { side: Side, connection: Connection? }
 
 // A wire that's followed tells of the side at its far end too.
 pub fn Observation.findings(self) -> List<Finding> {
-  incoming = @from.map(from => Connection { from, to: @terminal })
-  outgoing = @to.map(to => Connection { from: @terminal, to })
+  incoming = @incoming()
+  outgoing = @outgoing()
   var findings: List<Finding> = [
     Finding { side: Side { terminal: @terminal, facing: :exchange }, connection: incoming },
     Finding { side: Side { terminal: @terminal, facing: :house }, connection: outgoing },
@@ -48,6 +53,10 @@ pub fn Observation.findings(self) -> List<Finding> {
   }
 
   findings
+}
+
+pub spec fn Observation.reports_on(self, side: Side) -> Bool {
+  side.terminal == @terminal or side.terminal == if side.facing == :house { @from } else { @to }
 }
 
 // The sides that the work changes or reports on. One may be listed more than once.

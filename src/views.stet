@@ -100,9 +100,17 @@ pub fn View.add(edit self, record: Record, rival: Id?) {
     every side: Side { @wiring.at(side) == (old @wiring).after(steps, side) }
   }
 
-  // A job never lifts a doubt.
-  claim if not is_accepted or record.work is :job(_) {
-    every side, _ in old @doubts { @doubts.has(side) }
+  // An observation that's accepted is a ruling on each side that it reports on.
+  claim if is_accepted and record.work is :observation(observation) {
+    every finding in observation.findings() {
+      @wiring.at(finding.side) == finding.connection and not @doubts.has(finding.side)
+    }
+  }
+
+  // Nothing else lifts a doubt.
+  claim every side, _ in old @doubts {
+    @doubts.has(side)
+      or (is_accepted and record.work is :observation(observation) and observation.reports_on(side))
   }
 
   if rival is some(other) { return @put_aside(record, :clashes_with(other)) }
@@ -112,8 +120,34 @@ pub fn View.add(edit self, record: Record, rival: Id?) {
       if @objection(steps) is some(reason) { return @put_aside(record, reason) }
       if @wiring.apply(steps) is not none { panic("a job that nothing objects to fits") }
     }
-    :observation(_) => {}
+    :observation(observation) => @rule(observation, record.id())
   }
+}
+
+// Takes an observation as the truth about the sides that it reports on.
+fn View.rule(edit self, observation: Observation, id: Id) {
+  claim every finding in observation.findings() {
+    @wiring.at(finding.side) == finding.connection and not @doubts.has(finding.side)
+  }
+
+  claim every side, _ in old @doubts { @doubts.has(side) or observation.reports_on(side) }
+  claim identical(@set_aside, old @set_aside)
+
+  findings = observation.findings()
+  for finding in findings {
+    // If a wire isn't where it was thought to be, nobody knows what's at its other end either.
+    if @wiring.at(finding.side) is some(thought) and thought != finding.connection {
+      cast_doubt(edit @doubts, thought.start(), id)
+      cast_doubt(edit @doubts, thought.end(), id)
+    }
+  }
+
+  for finding in findings { @doubts.swap_remove(finding.side) }
+
+  @wiring.clear(Side { terminal: observation.terminal, facing: :exchange })
+  @wiring.clear(Side { terminal: observation.terminal, facing: :house })
+  if observation.incoming() is some(wire) { @wiring.join(wire) }
+  if observation.outgoing() is some(wire) { @wiring.join(wire) }
 }
 
 fn View.put_aside(edit self, record: Record, reason: Reason) {

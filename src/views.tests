@@ -1,5 +1,5 @@
 // Terminals 0 and 1 are at the exchange, 2 to 5 are pairs, and 6 and 7 are houses.
-import ./samples { ann, bob, connect, cy, disconnect, first_of, history_of, wired, written }
+import ./samples { ann, bob, connect, cy, disconnect, first_of, found, history_of, wired, written }
 
 fn start() -> Wiring {
   wired([connect(0, 2), connect(2, 6), connect(1, 3), connect(3, 7)])
@@ -55,4 +55,40 @@ test "a job that doesn't fit the wiring is set aside" {
   view = merged([written(ann, [0, 0, 0], :job([connect(4, 5), connect(5, 6)]))])
   expect view.set_aside[first_of(ann)] == :misfit(connect(5, 6))
   expect view.wiring == start() and view.disputed() == [4, 5, 6]
+}
+
+test "a later observation rules on the sides that it saw, and on no others" {
+  view = merged(rival_moves() + [written(cy, [1, 1, 0], found(1, 4, 7))])
+  expect view.wiring == wired([connect(0, 2), connect(2, 6), connect(1, 4), connect(4, 7)])
+  expect view.disputed() == [0, 2, 3, 6]
+  expect view.set_aside.size == 2
+}
+
+test "a job that's built on a ruling is accepted" {
+  view = merged(
+    rival_moves()
+      + [written(cy, [1, 1, 0], found(1, 4, 7)), written(cy, [1, 1, 1], move(1, 4, 5, 7))]
+  )
+  expect view.wiring == wired([connect(0, 2), connect(2, 6), connect(1, 5), connect(5, 7)])
+}
+
+test "an observation is no ruling if its author hadn't heard of one of the jobs" {
+  view = merged(rival_moves() + [written(cy, [0, 1, 0], found(1, 4, 7))])
+  expect view.set_aside[first_of(cy)] == :clashes_with(first_of(ann))
+  expect view.wiring == start() and view.is_disputed(4)
+}
+
+test "two inspectors settle a terminal if they agree, and not if they differ" {
+  line = each(0, 1)
+  view = merged(
+    rival_moves()
+      + [written(ann, [1, 1, 0], found(1, 4, 7)), written(cy, [1, 1, 0], found(line, 4, 7))]
+  )
+  expect view.is_disputed(4) == (line != 1)
+}
+
+test "a surprise on site puts the far end of the missing wire in doubt" {
+  view = merged([written(cy, [0, 0, 0], found(0, 2, 7))])
+  expect view.wiring == wired([connect(0, 2), connect(2, 7), connect(1, 3)])
+  expect view.disputed() == [3, 6] and view.causes(3) == [first_of(cy)]
 }
