@@ -44,6 +44,12 @@ pub fn Plant.add(edit self, name: Str, role: Role) -> ignorable Terminal {
   terminal
 }
 
+pub fn Plant.terminals(self) -> List<Terminal> {
+  claim every terminal: Terminal { result.has(terminal) == (terminal < @roles.size) }
+
+  List.filled_by(@roles.size, at => at)
+}
+
 pub fn Plant.name(self, terminal: Terminal) -> Str { @names[terminal] }
 
 pub fn Plant.find(self, name: Str) -> Terminal {

@@ -1,5 +1,6 @@
 // Short ways to write work and records in tests.
 import ./history { History }
+import ./plant { Plant }
 import ./records { Author, Id, Observation, Record, Version, Work }
 import ./wiring { Connection, Step, Terminal, Wiring }
 
@@ -35,4 +36,16 @@ pub fn history_of(records: [Record]) -> History {
   var history = History.new(3)
   for record in records { history.add(record) }
   history
+}
+
+// Terminals 0 to 2 are at the exchange, 3 to 7 are pairs, and 8 to 10 are houses. Two lines are
+// wired: 0 > 3 > 8 and 1 > 4 > 9.
+pub fn district() -> Plant {
+  var plant = Plant.new()
+  for name in ["0101", "0102", "0103"] { plant.add(name, :exchange) }
+  for number in 1..=5 { plant.add("elm/{number}", :pair) }
+  for name in ["mill", "forge", "inn"] { plant.add(name, :house) }
+  plant.wire([0, 3, 8])
+  plant.wire([1, 4, 9])
+  plant
 }

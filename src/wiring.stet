@@ -48,6 +48,11 @@ pub fn Wiring.new() -> Wiring {
 
 pub fn Wiring.at(self, side: Side) -> Connection? { @by_side.get(side) }
 
+pub fn Wiring.is_bare(self, terminal: Terminal) -> Bool {
+  @at(Side { terminal, facing: :exchange }) is none
+    and @at(Side { terminal, facing: :house }) is none
+}
+
 // Whether the connection is on any side at all.
 pub spec fn Wiring.holds(self, connection: Connection) -> Bool {
   any side: Side { @at(side) == connection }
