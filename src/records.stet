@@ -1,4 +1,5 @@
 // What technicians write down, what each of them knew at the time, and when two records clash.
+import bytes { Bytes }
 import ./wiring { Connection, Side, Step, Terminal }
 
 // A technician's position in the crew.
@@ -25,6 +26,8 @@ pub type Work = job(List<Step>) | observation(Observation)
 
 // `seen` is all that the author had when they wrote it.
 pub data Record { author: Author, seen: Version, work: Work }
+
+pub Record is Bytes
 
 pub fn Record.id(self) -> Id { Id { author: @author, index: @seen.count(@author) } }
 

@@ -1,0 +1,44 @@
+// A simulated disk that holds one device's records, and is all that outlives a crash. A power cut
+// keeps what was synced, and tears the rest at any byte.
+import bytes
+import ./records { Record }
+
+pub data PowerCut {}
+
+pub type Journal { contents: List<u8> = [], synced_bytes: Size = 0, is_failing: Bool = false }
+  where synced_bytes <= contents.size
+
+pub fn Journal.new() -> Journal { Journal {} }
+
+pub fn Journal.append(edit self, record: Record) { @contents.append(bytes.encode(record)) }
+
+pub fn Journal.sync(edit self) {
+  if @is_failing { fail PowerCut {} }
+  @synced_bytes = @contents.size
+}
+
+// Returns the whole records, and drops a torn one from the end so that more can be added.
+pub fn Journal.recover(edit self) -> List<Record> {
+  var records = List<Record>(), at = 0, whole_bytes = 0
+  while bytes.try_decode_at<Record>(@contents, edit at) is some(record) {
+    records.push(record)
+    whole_bytes = at
+  }
+
+  @synced_bytes = whole_bytes
+  @contents.truncate(whole_bytes)
+  records
+}
+
+pub fn Journal.unsynced_bytes(self) -> Size { @contents.size - @synced_bytes }
+
+// Has the power start to go, so that no sync finishes before `cut_power`.
+pub fn Journal.start_failing(edit self) { @is_failing = true }
+
+pub fn Journal.cut_power(edit self, surviving_bytes: Size) {
+  require surviving_bytes <= @unsynced_bytes()
+
+  @contents.truncate(@synced_bytes + surviving_bytes)
+  @synced_bytes = @contents.size
+  @is_failing = false
+}

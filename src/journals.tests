@@ -1,0 +1,29 @@
+test "a power cut at any byte leaves the synced record, and all or none of the next" (
+  saved: Record,
+  torn: Record,
+  later: Record,
+) {
+  var journal = Journal.new()
+  journal.append(saved)
+  journal.sync()
+  journal.append(torn)
+
+  size = journal.unsynced_bytes()
+  for surviving_bytes in 0..=size {
+    var cut = copy journal
+    cut.cut_power(surviving_bytes)
+    survivors: List<Record> = if surviving_bytes == size { [saved, torn] } else { [saved] }
+    expect cut.recover() == survivors
+
+    cut.append(later)
+    expect cut.recover() == survivors + [later]
+  }
+}
+
+test "a sync doesn't finish while the power is going" {
+  var journal = Journal.new()
+  journal.start_failing()
+  expect journal.sync() fails PowerCut {}
+  journal.cut_power(0)
+  expect journal.sync() succeeds
+}
