@@ -1,0 +1,105 @@
+// The rules that each technician's device follows. A node holds only what's in memory, so a crash
+// loses all of it, and the next one starts from the journal.
+//
+// Nodes sync by gossip: one says which records it has, and its peer sends each of the others. No
+// message is acknowledged or retried, since the next round makes up for whatever was lost.
+import ./history { History }
+import ./journals { Journal }
+import ./records { Author, Id, Record, Version, Work }
+import ./views { Reason, View }
+import ./wiring { Wiring }
+
+pub type Message = have(Version) | record(Record)
+
+// A job that the node would have to set aside at once, and so doesn't record.
+pub data Refusal { reason: Reason }
+
+pub type Node {
+  pub readonly history: History,
+  author: Author,
+  start: Frozen<Wiring>,
+  // Records that arrived ahead of something that their author had.
+  early: Map<Id, Record> = Map(),
+  // The merged history, or none if it has to be merged again.
+  merged: Frozen<View>? = none,
+}
+
+pub fn Node.recover(
+  author: Author,
+  crew_size: Size,
+  start: Frozen<Wiring>,
+  edit journal: Journal,
+) -> Node {
+  var history = History.new(crew_size)
+
+  // allow(slow-guard): it looks at one count for each technician.
+  for record in take journal.recover() { history.add(record) }
+  Node { history, author, start }
+}
+
+pub fn Node.view(edit self) -> Frozen<View> {
+  view = @merged else Frozen.of(views.merge(@start.value, @history))
+  @merged = view
+  view
+}
+
+// Records the technician's own work. Once this returns, the work is confirmed.
+pub fn Node.write(edit self, work: Work, edit journal: Journal) -> Id {
+  // If a peer heard of a record that a crash then lost, its id would be used again for another.
+  claim before Node.adopt(_, _) { Journal.sync returned _ }
+  claim if succeeds { Journal.append called and Journal.sync returned _ }
+
+  if work is :job(steps) and @view().objection(steps) is some(reason) { fail Refusal { reason } }
+
+  record = Record { author: @author, seen: @history.version(), work }
+  id = record.id()
+  journal.append(record)
+  journal.sync()
+  @adopt(record)
+  id
+}
+
+pub fn Node.greeting(self) -> Message { :have(@history.version()) }
+
+// Returns the replies to send back.
+pub fn Node.receive(edit self, take message: Message, edit journal: Journal) -> List<Message> {
+  match take message {
+    :have(version) => @history.missing_from(version).map(id => Message.record(@history.record(id)))
+    :record(record) => {
+      id = record.id()
+      if not @history.has(id) {
+        @early[id] = record
+        @adopt_ready(edit journal)
+      }
+
+      []
+    }
+  }
+}
+
+// Other people's records needn't be synced at once, as their authors can always send them again.
+fn Node.adopt_ready(edit self, edit journal: Journal) {
+  while @next_ready() is some(id) {
+    record = @early.swap_remove(id) else panic("a record that's ready is among the early ones")
+    journal.append(record)
+    @adopt(record)
+  }
+}
+
+fn Node.next_ready(self) -> Id? {
+  for author, chain in @history.chains {
+    id = Id { author, index: chain.size }
+    if @early.get(id) is some(record) and @history.is_ready_for(record) { return id }
+  }
+
+  none
+}
+
+fn Node.adopt(edit self, take record: Record) {
+  // A record that knows of all the others clashes with none, and comes last in the merge.
+  if record.seen != @history.version() { @merged = none }
+  if edit @merged is some(merged) { merged.edit_value(view => view.add(record, none)) }
+
+  // allow(slow-guard): it looks at one count for each technician.
+  @history.add(record)
+}
