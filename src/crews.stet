@@ -1,0 +1,120 @@
+// Runs a node for each technician on the simulated network, and crashes them. All the chance in it
+// comes from one seed.
+import random { Rng }
+import ./history { History }
+import ./journals { Journal, PowerCut }
+import ./network { Network, Packet, Percent, happens }
+import ./nodes { Node }
+import ./records { Author, Id, Work }
+import ./views { View }
+import ./wiring { Wiring }
+
+// `crashes` is the chance that a device crashes in one tick.
+pub data Conditions { seed: Int, faults: network.Faults, crashes: Percent }
+
+// The chance in each tick that a device's system writes its journal out unasked.
+const write_back: Percent = 25
+
+data Device { node: Node, journal: Journal }
+
+pub type Crew {
+  devices: List<Device>,
+  start: Frozen<Wiring>,
+  crash_chance: Percent,
+  rng: Rng,
+  pub readonly network: Network,
+  pub readonly crashes: Int = 0,
+}
+
+pub fn Crew.new(size: Size, take wiring: Wiring, conditions: Conditions) -> Crew {
+  start = Frozen.of(wiring)
+  devices = List.filled_by(size, author => {
+    var journal = Journal.new()
+    node = Node.recover(author, size, start, edit journal)
+    Device { node, journal }
+  })
+
+  Crew {
+    devices,
+    start,
+    crash_chance: conditions.crashes,
+    rng: random.stream(conditions.seed, 0),
+    network: Network.new(conditions.faults, random.stream(conditions.seed, 1)),
+  }
+}
+
+pub fn Crew.everybody(self) -> List<Author> { List.filled_by(@devices.size, author => author) }
+
+pub fn Crew.history(self, author: Author) -> read History { @devices[author].node.history }
+
+pub fn Crew.view(edit self, author: Author) -> Frozen<View> { @devices[author].node.view() }
+
+pub fn Crew.write(edit self, author: Author, work: Work) -> Id {
+  edit device = @devices[author]
+  device.node.write(work, edit device.journal) catch PowerCut(_) { panic("the power is on") }
+}
+
+// Crashes a device while it's saving some work. Returns the record's id if it survived.
+pub fn Crew.write_and_crash(edit self, author: Author, work: Work) -> Id? {
+  edit device = @devices[author]
+  id = Id { author, index: device.node.history.chains[author].size }
+  device.journal.start_failing()
+  {
+    _ = device.node.write(work, edit device.journal)
+  } catch e {
+    @crash(author)
+    match e {
+      PowerCut(_) => return if @history(author).has(id) { id } else { none }
+      nodes.Refusal(refusal) => fail refusal
+    }
+  }
+
+  panic("a save can't finish while the power is going")
+}
+
+// Cuts a device's power, and starts it again.
+pub fn Crew.crash(edit self, author: Author) {
+  @crashes += 1
+  crew_size = @devices.size
+  edit device = @devices[author]
+  device.journal.cut_power(@rng.between(0, device.journal.unsynced_bytes()))
+  device.node = Node.recover(author, crew_size, @start, edit device.journal)
+}
+
+// Runs one tick, in which only the technicians who are `online` can reach each other.
+pub fn Crew.tick(edit self, online: [Author]) {
+  for at, from in online {
+    if online.size < 2 { break }
+    to = online[(at + @rng.between(1, online.size - 1)) % online.size]
+    @network.send(Packet { from, to, message: @devices[from].node.greeting() })
+  }
+
+  for packet in take @network.tick() {
+    Packet { from, to, message } = take packet
+    if not online.has(from) or not online.has(to) { continue }
+    edit device = @devices[to]
+    for reply in take device.node.receive(message, edit device.journal) {
+      @network.send(Packet { from: to, to: from, message: reply })
+    }
+  }
+
+  for author in online {
+    if happens(edit @rng, write_back) { @save(author) }
+    if happens(edit @rng, @crash_chance) { @crash(author) }
+  }
+}
+
+fn Crew.save(edit self, author: Author) {
+  @devices[author].journal.sync() catch PowerCut(_) { panic("the power is on") }
+}
+
+// Runs until these technicians have the same records, and have saved them.
+pub fn Crew.sync(edit self, members: [Author]) {
+  while not @have_same_records(members) { @tick(members) }
+  for author in members { @save(author) }
+}
+
+fn Crew.have_same_records(self, members: [Author]) -> Bool {
+  version = @history(members.first() else return true).version()
+  members.all(author => @history(author).version() == version)
+}
