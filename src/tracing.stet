@@ -1,6 +1,7 @@
 // Reads a view for the people in the field: where each line runs, which pairs are spare, and which
 // terminals somebody has to look at.
 import ./plant { Plant }
+import ./records { Id }
 import ./views { View }
 import ./wiring { Connection, Side, Terminal }
 
@@ -43,6 +44,21 @@ pub fn lines(plant: Plant, view: View) -> List<Line> {
   plant.terminals()
     .filter(terminal => plant.roles[terminal] == :exchange)
     .map(start => trace(view, start))
+}
+
+// For each record that still leaves any side in doubt, the starts of the lines that it affects.
+pub fn lines_in_doubt(view: View, traced: [Line]) -> Map<Id, List<Terminal>> {
+  var starts = Map<Id, List<Terminal>>()
+  for _, causes in view.doubts {
+    for id in causes { starts[id] = [] }
+  }
+
+  for line in traced {
+    causes = Set.of(line.route.flat_map(terminal => view.causes(terminal)))
+    for id in causes { starts[id].push(line.route[0]) }
+  }
+
+  starts
 }
 
 pub fn spares(plant: Plant, view: View) -> List<Terminal> {

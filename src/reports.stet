@@ -1,0 +1,106 @@
+// Puts views, records and reasons into words.
+import unicode
+import ./history { History }
+import ./plant { Plant }
+import ./records { Id, Work }
+import ./tracing { Line }
+import ./views { Reason, View }
+import ./wiring { Step, Terminal }
+
+// The word for the far end of a bare side, in scripts and in reports.
+pub const nothing = "nothing"
+
+// Everything that has a name.
+pub data District { plant: Plant, technicians: List<Text> }
+
+pub fn District.id_text(self, id: Id) -> Text { "{@technicians[id.author]}#{id.index + 1}" }
+
+// Writes work as a script does, with consecutive steps joined into routes.
+pub fn District.work_text(self, work: Work) -> Text {
+  match work {
+    :job(steps) => @steps_text(steps)
+    :observation(seen) =>
+      "observe {@plant.name(seen.terminal)} from {@end_text(seen.from)} to {@end_text(seen.to)}"
+  }
+}
+
+fn District.end_text(self, end: Terminal?) -> Str { @plant.name(end else return nothing) }
+
+fn District.steps_text(self, steps: [Step]) -> Text {
+  var text = ""
+  for at, step in steps {
+    continues = at > 0
+      and steps[at - 1].action == step.action
+      and steps[at - 1].connection.to == step.connection.from
+    if not continues {
+      if at > 0 { text.add(", ") }
+      text.add("{step.action.name} {@plant.name(step.connection.from)}")
+    }
+
+    text.add(" {@plant.name(step.connection.to)}")
+  }
+
+  text
+}
+
+pub fn District.reason_text(self, reason: Reason) -> Text {
+  match reason {
+    :clashes_with(id) => "clashes with {@id_text(id)}"
+    :depends_on(id, terminal) =>
+      "uses {@plant.name(terminal)}, which {@id_text(id)} left in dispute"
+    :misfit(step) => match step.action {
+      :connect => "can't {@steps_text([step])}, as one of those sides is in use"
+      :disconnect => "can't {@steps_text([step])}, as they aren't connected"
+    }
+  }
+}
+
+// The lines, the records that were set aside, the terminals to inspect and the spare pairs.
+pub fn District.report(self, history: History, view: View) -> Text {
+  lines = tracing.lines(@plant, view)
+  spares = tracing.spares(@plant, view).map(terminal => @plant.name(terminal))
+  section("Lines", lines.map(line => @line_row(line, view)))
+    + section("Set aside", @set_aside_rows(history, view, lines))
+    + section(
+      "Inspect",
+      tracing.to_inspect(@plant, view).map(terminal => @inspect_row(terminal, view)),
+    )
+    + section("Spare", spares.chunks(8).map(names => [names.join(" ")]))
+}
+
+fn section(title: Str, rows: [List<Text>]) -> Text {
+  if rows.is_empty() { return "{title}: none\n" }
+  var text = "{title}:\n"
+  for row in unicode.format_table(rows, []).lines() { text.add("  {row}\n") }
+  text
+}
+
+fn District.line_row(self, line: Line, view: View) -> List<Text> {
+  var stops = line.route.map(
+    terminal => "{@plant.name(terminal)}{if view.is_disputed(terminal) { "?" } else { "" }}"
+  )
+  if @plant.roles[line.end()] != :house { stops.push("(open)") }
+  [if line.is_uncertain { "uncertain" } else { "certain" }, stops.join(" > ")]
+}
+
+fn District.inspect_row(self, terminal: Terminal, view: View) -> List<Text> {
+  [@plant.name(terminal), "because of " + view.causes(terminal).map(id => @id_text(id)).join(", ")]
+}
+
+// Two rows for each record: what it said, and then why it was set aside and what that leaves.
+fn District.set_aside_rows(self, history: History, view: View, lines: [Line]) -> List<List<Text>> {
+  doubted = tracing.lines_in_doubt(view, lines)
+  var rows = List<List<Text>>()
+  for id, reason in view.set_aside {
+    effect = match doubted.get(id) {
+      none => "settled by inspection"
+      some([]) => "puts no line in doubt"
+      some(starts) => "puts {starts.map(start => @plant.name(start)).join(", ")} in doubt"
+    }
+
+    rows.push([@id_text(id), @work_text(history.record(id).work)])
+    rows.push(["", "{@reason_text(reason)}; {effect}"])
+  }
+
+  rows
+}

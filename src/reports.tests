@@ -1,0 +1,62 @@
+import ./records { Record }
+import ./samples { ann, bob, connect, cy, disconnect, found, history_of, written }
+
+fn district() -> District {
+  District { plant: samples.district(), technicians: ["ann", "bob", "cy"] }
+}
+
+fn report_on(records: [Record]) -> Text {
+  history = history_of(records)
+  district().report(history, views.merge(district().plant.wiring, history))
+}
+
+test "a report says which lines each record puts in doubt" {
+  expect report_on([
+    written(ann, [0, 0, 0], :job([disconnect(3, 8), connect(3, 5), connect(5, 8)])),
+    written(bob, [0, 0, 0], :job([connect(2, 5)])),
+    written(bob, [0, 1, 0], :job([connect(5, 6)])),
+  ]) == """
+    Lines:
+      uncertain  0101 > elm/1? > mill?
+      certain    0102 > elm/2 > forge
+      uncertain  0103? > (open)
+    Set aside:
+      ann#1  disconnect elm/1 mill, connect elm/1 elm/3 mill
+             clashes with bob#1; puts 0101 in doubt
+      bob#1  connect 0103 elm/3
+             clashes with ann#1; puts 0103 in doubt
+      bob#2  connect elm/3 elm/4
+             clashes with ann#1; puts no line in doubt
+    Inspect:
+      0103   because of bob#1
+      elm/1  because of ann#1
+      elm/3  because of ann#1, bob#1, bob#2
+      elm/4  because of bob#2
+      mill   because of ann#1
+    Spare:
+      elm/5
+
+    """
+}
+
+test "a report says when a conflict has been settled" {
+  expect report_on([
+    written(ann, [0, 0, 0], :job([connect(2, 5)])),
+    written(bob, [0, 0, 0], found(none, 5, none)),
+    written(cy, [1, 1, 0], found(2, 5, none)),
+  ]) == """
+    Lines:
+      certain  0101 > elm/1 > mill
+      certain  0102 > elm/2 > forge
+      certain  0103 > elm/3 > (open)
+    Set aside:
+      ann#1  connect 0103 elm/3
+             clashes with bob#1; settled by inspection
+      bob#1  observe elm/3 from nothing to nothing
+             clashes with ann#1; settled by inspection
+    Inspect: none
+    Spare:
+      elm/4 elm/5
+
+    """
+}
