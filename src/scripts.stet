@@ -1,0 +1,148 @@
+// Reads a script, which describes a district and then what its technicians do. README.md has the
+// syntax.
+import ./plant { Plant, PlantError, Role }
+import ./records { Author, Observation, Work }
+import ./reports { District, nothing }
+import ./wiring { Action, Step, Terminal }
+
+pub type Event =
+  | write(Author, Work)
+  | write_and_crash(Author, Work)
+  | sync(List<Author>)
+  | crash(Author)
+  | show(Author)
+
+pub data Script { district: District, events: List<Event> }
+
+pub data ScriptError { line_number: Int, message: Text }
+
+data Mistake { message: Text }
+
+pub fn parse(text: Str) -> Script {
+  var script = Script { district: District { plant: Plant.new(), technicians: [] }, events: [] }
+  for index, line in text.lines() {
+    script.read_line(line) catch e {
+      message = match e {
+        Mistake(mistake) => mistake.message
+        PlantError(error) => error.text()
+      }
+
+      fail ScriptError { line_number: index + 1, message }
+    }
+  }
+
+  script
+}
+
+fn Script.read_line(edit self, line: Str) {
+  (code, _) = line.cut('#')
+  spaced = code.replace(",", " , ")
+  words = spaced.words().list()
+  match words {
+    [] => {}
+    ["technicians" | "exchange" | "pairs" | "houses" | "wired", ..] if not @events.is_empty() => {
+      fail Mistake { message: "the district has to be described before anything happens in it" }
+    }
+    ["technicians", _, ..] => for name in words[1..] { add_technician(edit @district, name) }
+    ["exchange", _, ..] => add_terminals(edit @district.plant, words[1..], :exchange)
+    ["pairs", _, ..] => add_terminals(edit @district.plant, words[1..], :pair)
+    ["houses", _, ..] => add_terminals(edit @district.plant, words[1..], :house)
+    ["wired", ..] => @district.plant.wire(read_route(@district.plant, words[1..]))
+    else => @events.push(read_event(@district, words))
+  }
+}
+
+fn add_technician(edit district: District, name: Str) {
+  check_name(name)
+  if district.technicians.has(name) {
+    fail Mistake { message: "there's already a technician named {name}" }
+  }
+
+  district.technicians.push(name)
+}
+
+fn add_terminals(edit plant: Plant, names: [Str], role: Role) {
+  for name in names {
+    check_name(name)
+    plant.add(name, role)
+  }
+}
+
+// A report puts a question mark after a disputed terminal, so a name mustn't bring its own.
+fn check_name(name: Str) {
+  if name == nothing
+      or name == ","
+      or name.has('?')
+      or name.chars.any(char => char.is_unsafe_to_print()) {
+    fail Mistake { message: "\"{name}\" can't be a name" }
+  }
+}
+
+fn read_event(district: District, words: [Str]) -> Event {
+  match words {
+    ["job" | "observe", name, ..] =>
+      :write(find_technician(district, name), read_work(district.plant, words))
+    ["crash", "during", "job" | "observe", name, ..] => {
+      :write_and_crash(find_technician(district, name), read_work(district.plant, words[2..]))
+    }
+    ["sync"] => :sync(List.filled_by(district.technicians.size, author => author))
+    ["sync", ..] => {
+      members = Set.of(words[1..].map(name => find_technician(district, name)))
+      if members.size < 2 { fail Mistake { message: "it takes two technicians to sync" } }
+      :sync(members.into_list())
+    }
+    ["crash", name] => :crash(find_technician(district, name))
+    ["show", name] => :show(find_technician(district, name))
+    else => fail Mistake { message: expected_after(words[0]) }
+  }
+}
+
+table expected_after(first_word: Str) -> Str {
+  "technicians" or "exchange" or "pairs" or "houses" => "expected at least one name"
+  "job"     => "expected job WHO connect|disconnect ROUTE, ..."
+  "observe" => "expected observe WHO TERMINAL from TERMINAL|nothing to TERMINAL|nothing"
+  "crash"   => "expected crash WHO, or crash during and then a job or an observation"
+  "show"    => "expected show WHO"
+  else      => "expected technicians, exchange, pairs, houses, wired, job, observe, sync, crash or show"
+}
+
+fn find_technician(district: District, name: Str) -> Author {
+  district.technicians.find(name)
+    else fail Mistake { message: "there's no technician named {name}" }
+}
+
+fn read_work(plant: Plant, words: [Str]) -> Work {
+  match words {
+    ["job", _, ..] =>
+      :job(words[2..].split_where(word => word == ",").flat_map(part => read_steps(plant, part)))
+    ["observe", _, name, "from", from, "to", to] =>
+      :observation(read_observation(plant, from, name, to))
+    else => fail Mistake { message: expected_after("observe") }
+  }
+}
+
+fn read_steps(plant: Plant, words: [Str]) -> List<Step> {
+  action = Action.from_name(words.first() else "")
+    else fail Mistake { message: expected_after("job") }
+  plant.steps(action, read_route(plant, words[1..]))
+}
+
+fn read_route(plant: Plant, names: [Str]) -> List<Terminal> {
+  if names.size < 2 {
+    fail Mistake { message: "a route needs at least two terminals" }
+  }
+
+  names.map(name => plant.find(name))
+}
+
+fn read_observation(plant: Plant, from_name: Str, name: Str, to_name: Str) -> Observation {
+  terminal = plant.find(name)
+  from = if from_name == nothing {
+    none
+  } else {
+    plant.connection(plant.find(from_name), terminal).from
+  }
+
+  to = if to_name == nothing { none } else { plant.connection(terminal, plant.find(to_name)).to }
+  Observation { terminal, from, to }
+}

@@ -1,0 +1,63 @@
+import ./samples { ann, bob, connect, disconnect, found }
+
+const street = """
+  technicians ann bob  # Comments and blank lines are skipped.
+
+  exchange 0101
+  pairs elm/1 elm/2
+  houses mill
+  wired 0101 elm/1 mill
+
+  """
+
+test "every kind of line is read" {
+  script = parse(
+    street + """
+      job ann disconnect 0101 elm/1 mill, connect 0101 elm/2 mill
+      observe bob elm/2 from 0101 to nothing
+      crash during job bob connect elm/1 elm/2
+      sync
+      sync bob ann bob
+      crash ann
+      show bob
+      """
+  )
+
+  expect script.district.plant.roles == [:exchange, :pair, :pair, :house]
+  expect script.district.plant.wiring == samples.wired([connect(0, 1), connect(1, 3)])
+  expect script.events == [
+    :write(ann, :job([disconnect(0, 1), disconnect(1, 3), connect(0, 2), connect(2, 3)])),
+    :write(bob, found(0, 2, none)),
+    :write_and_crash(bob, :job([connect(1, 2)])),
+    :sync([ann, bob]),
+    :sync([bob, ann]),
+    :crash(ann),
+    :show(bob),
+  ]
+}
+
+fn mistake_in(lines: Str) -> Text {
+  _ = parse(street + lines) catch e { return "{e.line_number}: {e.message}" }
+  "none"
+}
+
+test mistake_in {
+  "technicians ann"                      => "7: there's already a technician named ann"
+  "houses elm/1"                         => "7: there's already a terminal named elm/1"
+  "pairs"                                => "7: expected at least one name"
+  "pairs nothing"                        => "7: \"nothing\" can't be a name"
+  "pairs a, b"                           => "7: \",\" can't be a name"
+  "pairs a?"                             => "7: \"a?\" can't be a name"
+  "wired elm/2 mill"                     => "7: elm/2 can't be wired to mill, as one of those sides is in use"
+  "sync\npairs elm/3"                    => "8: the district has to be described before anything happens in it"
+  "job ann"                              => "7: expected job WHO connect|disconnect ROUTE, ..."
+  "job ann connect elm/1 elm/2,"         => "7: expected job WHO connect|disconnect ROUTE, ..."
+  "job ann connect elm/2"                => "7: a route needs at least two terminals"
+  "job ann connect elm/2 elm/9"          => "7: there's no terminal named elm/9"
+  "job ann connect mill elm/2"           => "7: mill is a house, so a line can't go on from it"
+  "job di connect elm/1 elm/2"           => "7: there's no technician named di"
+  "observe ann elm/2 from elm/2 to mill" => "7: elm/2 can't be joined to itself"
+  "observe ann 0101 from elm/2 to mill"  => "7: 0101 is at the exchange, so a line can't lead to it"
+  "sync ann ann"                         => "7: it takes two technicians to sync"
+  "show"                                 => "7: expected show WHO"
+}
