@@ -1,5 +1,6 @@
 // Puts views, records and reasons into words.
 import unicode
+import ./crews { Crew }
 import ./history { History }
 import ./plant { Plant }
 import ./records { Id, Work }
@@ -103,4 +104,10 @@ fn District.set_aside_rows(self, history: History, view: View, lines: [Line]) ->
   }
 
   rows
+}
+
+pub fn network_summary(crew: Crew) -> Text {
+  counts = crew.network.counts
+  "Network: {counts.sent.with_noun("message")}, {counts.lost.with_commas()} lost, "
+    + "{counts.repeated.with_commas()} repeated; {crew.crashes.with_noun("crash", "crashes")}\n"
 }

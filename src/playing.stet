@@ -1,0 +1,56 @@
+// Plays a script on a simulated crew, and tells what happens.
+import ./crews { Conditions, Crew }
+import ./nodes { Refusal }
+import ./records { Id, Work }
+import ./reports { District }
+import ./scripts { Event, Script }
+
+pub fn play(script: Script, conditions: Conditions) -> Text {
+  district = script.district
+  var crew = Crew.new(district.technicians.size, district.plant.wiring, conditions), story = ""
+  for event in script.events { story.add(play_event(district, edit crew, event)) }
+
+  story + reports.network_summary(crew)
+}
+
+fn play_event(district: District, edit crew: Crew, event: Event) -> Text {
+  match event {
+    :write(author, work) => {
+      id = crew.write(author, work) catch refusal {
+        return refused(district, district.technicians[author], refusal)
+      }
+
+      recorded(district, id, work)
+    }
+    :write_and_crash(author, work) => {
+      name = district.technicians[author]
+      survivor = crew.write_and_crash(author, work) catch refusal {
+        return refused(district, name, refusal) + "{name} crashes and restarts\n"
+      }
+
+      id = survivor else return "{name} crashes while saving, and none of it is recorded\n"
+      "{name} crashes while saving, but all of it is recorded\n" + recorded(district, id, work)
+    }
+    :sync(members) => {
+      crew.sync(members)
+      "in sync: {members.map(author => district.technicians[author]).join(", ")}\n"
+    }
+    :crash(author) => {
+      crew.crash(author)
+      "{district.technicians[author]} crashes and restarts\n"
+    }
+    :show(author) => {
+      view = crew.view(author)
+      report = district.report(crew.history(author), view.value)
+      "\nWhat {district.technicians[author]} sees\n{report}\n"
+    }
+  }
+}
+
+fn recorded(district: District, id: Id, work: Work) -> Text {
+  "{district.id_text(id)}: {district.work_text(work)}\n"
+}
+
+fn refused(district: District, name: Str, refusal: Refusal) -> Text {
+  "{name}'s job is refused: it {district.reason_text(refusal.reason)}\n"
+}
