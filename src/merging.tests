@@ -1,0 +1,173 @@
+// Compares whole crews with the real wires, and with a plain reading of the rules, on generated
+// days in a district so small that nearly everything overlaps.
+import random
+import ./copper { Copper }
+import ./crews { Conditions, Crew }
+import ./history { History }
+import ./network { Faults }
+import ./records { Author, Id, Record, Work }
+import ./samples { connect, disconnect, district }
+import ./views { View }
+import ./wiring { Side, Step }
+import ./tracing
+
+// A job that fits the view, made of connections between any terminals that a line could join.
+fn any_job(view: View, edit rng: random.Rng) -> List<Step> {
+  var wiring = copy view.wiring, steps = List<Step>()
+  for _ in 0..rng.between(1, 2) {
+    from = rng.between(0, 7)
+    to = rng.between(3, 10)
+    if from == to { continue }
+    for side in [
+      Side { terminal: from, facing: :house },
+      Side { terminal: to, facing: :exchange },
+    ] {
+      had = wiring.at(side) else continue
+      steps.push(disconnect(had.from, had.to))
+      wiring.clear(side)
+    }
+
+    if rng.chance(0.8) {
+      steps.push(connect(from, to))
+      wiring.join(connect(from, to).connection)
+    }
+  }
+
+  steps
+}
+
+data Day { crew: Crew, copper: Copper, confirmed: Map<Id, Work> }
+
+fn Day.work(edit self, author: Author, work: Work, crashes: Bool) {
+  survivor: Id? = (if crashes {
+    @crew.write_and_crash(author, work)
+  } else {
+    @crew.write(author, work)
+  }) catch _ {
+    none
+  }
+
+  id = survivor else return
+  expect not @confirmed.has(id)
+  @confirmed[id] = work
+  if work is :job(steps) { @copper.perform(steps) }
+}
+
+// Ends with everybody in sync.
+fn any_day(seed: Int) -> Day {
+  var rng = random.new(seed)
+  conditions = Conditions {
+    seed,
+    faults: Faults { loss: 30, repeats: 20, max_delay: 3 },
+    crashes: 5,
+  }
+
+  var day = Day {
+    crew: Crew.new(3, district().wiring, conditions),
+    copper: Copper.new(district()),
+    confirmed: Map(),
+  }
+
+  // Some days are quiet and well connected, and on others nearly everything clashes.
+  ticks_between = rng.between(1, 20)
+  for _ in 0..rng.between(1, 30) {
+    author = rng.below(3)
+    work: Work = if rng.chance(0.5) {
+      :job(any_job(day.crew.view(author).value, edit rng))
+    } else {
+      :observation(day.copper.observe(rng.below(11)))
+    }
+
+    day.work(author, work, rng.chance(0.1))
+    online = day.crew.everybody().filter(_ => rng.chance(0.8))
+    for _ in 0..rng.below(ticks_between) { day.crew.tick(online) }
+  }
+
+  day.crew.sync(day.crew.everybody())
+  day
+}
+
+test "everybody ends with all confirmed work, and the same view of it" (seed: Int) {
+  var day = any_day(seed)
+  fresh = views.merge(district().wiring, day.crew.history(0))
+  for author in day.crew.everybody() {
+    expect day.crew.view(author).value == fresh
+    expect day.crew.history(author).in_order().size == day.confirmed.size
+    for id, work in day.confirmed { expect day.crew.history(author).record(id).work == work }
+  }
+}
+
+test "certain lines and spare pairs are as the real wires have them" (seed: Int) {
+  var day = any_day(seed)
+  view = day.crew.view(0).value
+  expect day.copper.find_mistake(view) is none
+  for line in tracing.lines(district(), view) {
+    if line.is_uncertain { continue }
+    for at, terminal in line.route {
+      expect day.copper.observe(terminal).to == line.route.get(at + 1)
+    }
+  }
+
+  for terminal in tracing.spares(district(), view) {
+    expect day.copper.observe(terminal).from is none and day.copper.observe(terminal).to is none
+  }
+}
+
+test "one round of the terminals settles every dispute" (seed: Int) {
+  var day = any_day(seed)
+  for terminal in district().terminals() {
+    day.work(1, :observation(day.copper.observe(terminal)), false)
+  }
+
+  day.crew.sync(day.crew.everybody())
+
+  view = day.crew.view(0).value
+  expect view.doubts.is_empty() and day.copper.find_mistake(view) is none
+}
+
+fn all_records(history: History) -> List<Record> { history.chains.flat_map(chain => chain) }
+
+// Whether one of the rulings knew of the record, and saw that side.
+fn is_ruled_on(side: Side, record: Record, rulings: [Record]) -> Bool {
+  rulings.any(ruling => ruling.seen.has(record.id()) and ruling.work.sides().has(side))
+}
+
+test "what's set aside stays in doubt until a later ruling, and no job is built on it" (seed: Int) {
+  var day = any_day(seed)
+  view = day.crew.view(0).value
+  records = all_records(day.crew.history(0))
+  accepted = records.filter(record => not view.set_aside.has(record.id()))
+  rulings = accepted.filter(record => record.work is :observation(_))
+
+  for record in records {
+    if record.work is :observation(_) or not view.set_aside.has(record.id()) { continue }
+    for side in record.work.sides() {
+      expect view.is_disputed(side.terminal) or is_ruled_on(side, record, rulings)
+      for job in accepted {
+        if job.work is :job(_) and job.seen.has(record.id()) and job.work.names(side.terminal) {
+          expect is_ruled_on(side, record, rulings.filter(ruling => job.seen.has(ruling.id())))
+        }
+      }
+    }
+  }
+}
+
+test "a job is only set aside for a clash, or for what one left in doubt" (seed: Int) {
+  var day = any_day(seed)
+  history = day.crew.history(0)
+  view = views.merge(district().wiring, history)
+  for id, reason in view.set_aside {
+    expect not history.rivals.is_empty()
+    expect reason is not :misfit(_)
+    if reason is :clashes_with(rival) { expect history.rivals.get(id) == rival }
+    if reason is :depends_on(cause, terminal) {
+      earlier = history.record(cause).work
+      expect history.record(id).work.names(terminal)
+      expect if view.set_aside.has(cause) {
+        earlier.names(terminal)
+      } else {
+        earlier is :observation(_)
+      }
+    }
+  }
+}
