@@ -70,11 +70,13 @@ pub fn spares(plant: Plant, view: View) -> List<Terminal> {
         and view.wiring.at(Side { terminal, facing: :house }) is none)
   }
 
-  plant.terminals().filter(terminal => {
-    plant.roles[terminal] == :pair
-      and not view.is_disputed(terminal)
-      and view.wiring.is_bare(terminal)
-  })
+  plant.terminals().filter(terminal => is_spare(plant, view, terminal))
+}
+
+pub fn is_spare(plant: Plant, view: View, terminal: Terminal) -> Bool {
+  plant.roles[terminal] == :pair
+    and not view.is_disputed(terminal)
+    and view.wiring.is_bare(terminal)
 }
 
 pub fn to_inspect(plant: Plant, view: View) -> List<Terminal> {
