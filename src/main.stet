@@ -6,6 +6,7 @@ import ./crews { Conditions }
 import ./network { Delay, Faults, Loss, Percent }
 import ./playing
 import ./scripts
+import ./simulating { Plan }
 
 // Merges technicians' records of telephone wiring over a simulated, unreliable network.
 data Options {
@@ -19,6 +20,7 @@ data Options {
 
 type Command =
   | run(script: cli.FileOrDash)  // play a script of jobs, observations, syncs and crashes
+  | simulate(Plan)               // make up a day's work, and check the merge against the real wires
 
 Options is cli.Cli {
   loss as "--loss PERCENT"
@@ -52,9 +54,16 @@ fn run(path: Path?, conditions: Conditions) -> u8 {
   print(playing.play(script, conditions))
 }
 
+fn simulate_day(plan: Plan, conditions: Conditions) -> u8 {
+  outcome = simulating.simulate_day(plan, conditions)
+  exit_code = print(outcome.story)
+  if outcome.is_sound { exit_code } else { complain(1, "a check failed, which is a bug") }
+}
+
 fn main() -> u8 {
   options = cli.read<Options>("wirepairs") catch e { return cli.report(e) }
   match options.command {
     :run(script) => run(script.path(), options.conditions())
+    :simulate(plan) => simulate_day(plan, options.conditions())
   }
 }

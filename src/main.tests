@@ -91,3 +91,24 @@ test "bad input is refused before anything is played" with scenarios {
     expect run_command("run - --delay 0") == refusal("--delay: has to be at least 1 (see --help)")
   })
 }
+
+test "a simulated day passes its checks, and an inspection leaves nothing in doubt" (seed: Int)
+    with scenarios {
+  with_tool(() => {
+    told = story("simulate --seed={seed} --lines 7 --visits 25 --crashes 10 --inspect", "")
+    expect told.count("\nChecked: ") == 2
+
+    (_, some(inspected)) =
+      told.cut_text("After the inspection") else panic("there was an inspection")
+    expect inspected.contains("Inspect: none") and not inspected.contains("uncertain")
+  })
+}
+
+test "a seed repeats its day, and one technician alone never clashes" with scenarios {
+  with_tool(() => {
+    expect run_command("simulate --seed 5") == run_command("simulate --seed 5")
+    expect story("simulate --seed 5", "") != story("simulate --seed 6", "")
+    expect story("simulate --offline 100", "").contains("clashes with")
+    expect story("simulate --technicians 1 --visits 50", "").contains("Set aside: none")
+  })
+}

@@ -1,7 +1,6 @@
 // Plays a script on a simulated crew, and tells what happens.
 import ./crews { Conditions, Crew }
 import ./nodes { Refusal }
-import ./records { Id, Work }
 import ./reports { District }
 import ./scripts { Event, Script }
 
@@ -20,7 +19,7 @@ fn play_event(district: District, edit crew: Crew, event: Event) -> Text {
         return refused(district, district.technicians[author], refusal)
       }
 
-      recorded(district, id, work)
+      district.tell_record(id, work)
     }
     :write_and_crash(author, work) => {
       name = district.technicians[author]
@@ -28,8 +27,7 @@ fn play_event(district: District, edit crew: Crew, event: Event) -> Text {
         return refused(district, name, refusal) + "{name} crashes and restarts\n"
       }
 
-      id = survivor else return "{name} crashes while saving, and none of it is recorded\n"
-      "{name} crashes while saving, but all of it is recorded\n" + recorded(district, id, work)
+      district.tell_crash(author, work, survivor)
     }
     :sync(members) => {
       crew.sync(members)
@@ -45,10 +43,6 @@ fn play_event(district: District, edit crew: Crew, event: Event) -> Text {
       "\nWhat {district.technicians[author]} sees\n{report}\n"
     }
   }
-}
-
-fn recorded(district: District, id: Id, work: Work) -> Text {
-  "{district.id_text(id)}: {district.work_text(work)}\n"
 }
 
 fn refused(district: District, name: Str, refusal: Refusal) -> Text {

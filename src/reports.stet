@@ -3,7 +3,7 @@ import unicode
 import ./crews { Crew }
 import ./history { History }
 import ./plant { Plant }
-import ./records { Id, Work }
+import ./records { Author, Id, Work }
 import ./tracing { Line }
 import ./views { Reason, View }
 import ./wiring { Step, Terminal }
@@ -42,6 +42,17 @@ fn District.steps_text(self, steps: [Step]) -> Text {
   }
 
   text
+}
+
+pub fn District.tell_record(self, id: Id, work: Work) -> Text {
+  "{@id_text(id)}: {@work_text(work)}\n"
+}
+
+// Tells of a crash in the middle of a save. `survivor` is the record's id, if it was all written.
+pub fn District.tell_crash(self, author: Author, work: Work, survivor: Id?) -> Text {
+  name = @technicians[author]
+  id = survivor else return "{name} crashes while saving, and none of it is recorded\n"
+  "{name} crashes while saving, but all of it is recorded\n" + @tell_record(id, work)
 }
 
 pub fn District.reason_text(self, reason: Reason) -> Text {

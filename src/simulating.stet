@@ -1,0 +1,157 @@
+// Simulates a day in a made-up town. Technicians drift in and out of coverage as they work on the
+// real wires, and at the end what they've merged is checked against those.
+import cli
+import random { Rng }
+import ./copper { Copper }
+import ./crews { Conditions, Crew }
+import ./network { Percent, happens }
+import ./planning { LineCount, Town }
+import ./records { Author, Id, Work }
+import ./reports { District }
+import ./tracing
+import ./views
+
+pub type CrewSize = u16 where it >= 1, "has to be at least 1"
+
+pub data Plan {
+  technicians: CrewSize = 3,  // how many there are
+  lines: LineCount = 12,      // how many lines the town has
+  visits: u32 = 12,           // how many jobs and observations are attempted
+  offline: Percent = 40,      // how much of the time a technician is out of coverage
+  inspect: Bool,              // afterward, send somebody to every disputed terminal
+}
+
+pub Plan is cli.Cli { offline as "--offline PERCENT" }
+
+// Time passes between visits, and coverage comes and goes with this chance in each tick.
+const ticks_per_visit = 8
+const coverage_change: Percent = 10
+
+const first_names = ["ann", "bob", "cy", "di", "ed", "flo", "gus", "hal"]
+
+// The technician whose view is reported, and who does the final inspection.
+const foreman: Author = 0
+
+pub data Outcome { story: Text, is_sound: Bool }
+
+type Day {
+  district: District,
+  crew: Crew,
+  copper: Copper,
+  confirmed: Map<Id, Work> = Map(),
+  story: Text = "",
+}
+
+pub fn simulate_day(plan: Plan, conditions: Conditions) -> Outcome {
+  town = Town.new(plan.lines)
+  var day = Day.new(town, plan.technicians, conditions)
+  day.work(town, plan, conditions)
+  var is_sound = day.review("At the end of the day")
+  if plan.inspect {
+    day.inspect_disputes()
+    if not day.review("After the inspection") { is_sound = false }
+  }
+
+  Outcome { story: day.story + reports.network_summary(day.crew), is_sound }
+}
+
+fn Day.new(town: Town, crew_size: CrewSize, conditions: Conditions) -> Day {
+  technicians = List.filled_by(crew_size, at => "{first_names.get(at) else "tech{at + 1}"}")
+  Day {
+    district: District { plant: town.plant, technicians },
+    crew: Crew.new(crew_size, town.plant.wiring, conditions),
+    copper: Copper.new(town.plant),
+  }
+}
+
+fn Day.work(edit self, town: Town, plan: Plan, conditions: Conditions) {
+  var rng = random.stream(conditions.seed, 2)
+  everybody = @crew.everybody()
+  var is_online = everybody.map(_ => not happens(edit rng, plan.offline))
+  for _ in 0..plan.visits {
+    author = rng.below(everybody.size)
+    work: Work = match town.pick_task(@crew.view(author).value, edit rng) {
+      :job(steps) => :job(steps)
+      :inspect(terminal) => :observation(@copper.observe(terminal))
+    }
+
+    @visit(author, work, happens(edit rng, conditions.crashes))
+    for _ in 0..ticks_per_visit {
+      for edit state in is_online {
+        if happens(edit rng, coverage_change) { state = not happens(edit rng, plan.offline) }
+      }
+
+      @crew.tick(everybody.filter(member => is_online[member]))
+    }
+  }
+}
+
+// A technician records a job first, and only touches the wires once the device shows that record.
+fn Day.visit(edit self, author: Author, work: Work, crashes: Bool) {
+  id = @try_to_record(author, work, crashes) catch _ {
+    panic("work is planned from the view that judges it")
+  }
+
+  @confirmed[id else return] = work
+  if work is :job(steps) { @copper.perform(steps) }
+}
+
+fn Day.try_to_record(edit self, author: Author, work: Work, crashes: Bool) -> Id? {
+  if crashes {
+    survivor = @crew.write_and_crash(author, work)
+    @story.add(@district.tell_crash(author, work, survivor))
+    return survivor
+  }
+
+  id = @crew.write(author, work)
+  @story.add(@district.tell_record(id, work))
+  id
+}
+
+// An observation can turn up a surprise that disputes another terminal, so this may take rounds.
+fn Day.inspect_disputes(edit self) {
+  loop {
+    round = tracing.to_inspect(@district.plant, @crew.view(foreman).value)
+    if round.is_empty() { return }
+    for terminal in round {
+      if @crew.view(foreman).is_disputed(terminal) {
+        @visit(foreman, :observation(@copper.observe(terminal)), false)
+      }
+    }
+  }
+}
+
+// Syncs everybody and reports what they see. Returns whether that passes the checks.
+fn Day.review(edit self, title: Str) -> Bool {
+  @crew.sync(@crew.everybody())
+  view = @crew.view(foreman)
+  @story.add(
+    "\n{title}, with everybody in sync\n{@district.report(@crew.history(foreman), view.value)}"
+  )
+
+  fault = @find_fault()
+  @story.add(match fault {
+    none =>
+      "Checked: all agree, no work was lost, and undisputed terminals match the real wires\n\n"
+    some(message) => "Check failed: {message}\n\n"
+  })
+
+  fault is none
+}
+
+fn Day.find_fault(edit self) -> Text? {
+  merged = views.merge(@district.plant.wiring, @crew.history(foreman))
+  for author, name in @district.technicians {
+    for id, work in @confirmed {
+      history = @crew.history(author)
+      if not history.has(id) or history.record(id).work != work {
+        return "{name} doesn't have {@district.id_text(id)}"
+      }
+    }
+
+    if @crew.view(author).value != merged { return "{name} sees something else" }
+  }
+
+  terminal = try @copper.find_mistake(merged)
+  "{@district.plant.name(terminal)} isn't disputed, but is really wired another way"
+}

@@ -1,0 +1,32 @@
+import ./network { Faults }
+import ./samples { ann, bob, connect }
+
+// Terminal 2 is a number with no line, and 5 is a spare pair.
+fn quiet_day() -> Day {
+  faults = Faults { loss: 0, repeats: 0, max_delay: 1 }
+  Day.new(Town.new(3), 2, Conditions { seed: 1, faults, crashes: 0 })
+}
+
+test "the checks notice work that somebody lacks" {
+  var day = quiet_day()
+  day.visit(ann, :job([connect(2, 5)]), false)
+  expect day.find_fault() == "bob doesn't have ann#1"
+  expect day.review("Later")
+}
+
+test "the checks notice views that differ" {
+  var day = quiet_day()
+  _ = day.crew.write(bob, :job([connect(2, 5)]))
+  expect day.find_fault() == "bob sees something else"
+}
+
+test "the checks notice a wire that nobody recorded, until it's observed" {
+  var day = quiet_day()
+  day.copper.perform([connect(2, 5)])
+  expect not day.review("Before")
+  expect day.story.contains(
+    "Check failed: 555-0003 isn't disputed, but is really wired another way"
+  )
+  day.visit(bob, :observation(day.copper.observe(5)), false)
+  expect day.review("After")
+}
