@@ -84,7 +84,9 @@ pub fn Crew.crash(edit self, author: Author) {
 // Runs one tick, in which only the technicians who are `online` can reach each other.
 pub fn Crew.tick(edit self, online: [Author]) {
   for at, from in online {
-    if online.size < 2 { break }
+    // A node greets about once in each round trip. Any faster, and a slow network would fill up
+    // with copies of the same replies.
+    if online.size < 2 or @rng.below(@network.faults.max_delay) != 0 { continue }
     to = online[(at + @rng.between(1, online.size - 1)) % online.size]
     @network.send(Packet { from, to, message: @devices[from].node.greeting() })
   }

@@ -46,3 +46,11 @@ test "a sync ends even if nearly everything is lost and every tick is a crash" {
   crew.sync(crew.everybody())
   expect crew.history(bob).has(id) and crew.history(cy).has(id)
 }
+
+test "a slow network isn't flooded with copies" {
+  faults = Faults { loss: 0, repeats: 0, max_delay: 100 }
+  var crew = Crew.new(2, district().wiring, Conditions { seed: 1, faults, crashes: 0 })
+  _ = crew.write(ann, :job([connect(2, 5)]))
+  crew.sync(crew.everybody())
+  expect crew.network.counts.sent < 30
+}

@@ -88,7 +88,10 @@ test "bad input is refused before anything is played" with scenarios {
       == refusal("line 6: there's no technician named di")
     expect run_command("run x") == refusal("\"x\": no such file or folder")
     expect run_command("run - --loss 100") == refusal("--loss: has to be from 0 to 99 (see --help)")
-    expect run_command("run - --delay 0") == refusal("--delay: has to be at least 1 (see --help)")
+    for delay in [0, Int.max_value()] {
+      expect run_command("simulate --delay {delay}")
+        == refusal("--delay: has to be from 1 to 100 (see --help)")
+    }
   })
 }
 

@@ -6,7 +6,9 @@ import ./records { Author }
 // At 100, nothing would ever arrive.
 pub type Loss = Int where 0 <= it <= 99, "has to be from 0 to 99"
 pub type Percent = Int where 0 <= it <= 100, "has to be from 0 to 100"
-pub type Delay = Int where it >= 1, "has to be at least 1"
+
+// Every tick is simulated, so a sync takes time in proportion to this.
+pub type Delay = Int where 1 <= it <= 100, "has to be from 1 to 100"
 
 pub data Faults { loss: Loss, repeats: Percent, max_delay: Delay }
 
@@ -15,11 +17,11 @@ pub data Packet { from: Author, to: Author, message: Message }
 pub data Counts { sent: Int = 0, lost: Int = 0, repeated: Int = 0 }
 
 pub type Network {
-  faults: Faults,
+  pub readonly faults: Faults,
   rng: Rng,
   now: Int = 0,
   // Packets by the tick at which they arrive.
-  in_flight: Map<i128, List<Packet>> = Map(),
+  in_flight: Map<Int, List<Packet>> = Map(),
   pub readonly counts: Counts = Counts {},
 }
 
@@ -43,7 +45,7 @@ pub fn Network.send(edit self, take packet: Packet) {
 }
 
 fn Network.schedule(edit self, take packet: Packet) {
-  arrival = i128(@now) + @rng.between(1, @faults.max_delay)
+  arrival = @now + @rng.between(1, @faults.max_delay)
   @in_flight.get_or_insert(arrival, []).push(packet)
 }
 
