@@ -30,11 +30,9 @@ pub fn Node.recover(
   start: Frozen<Wiring>,
   edit journal: Journal,
 ) -> Node {
-  var history = History.new(crew_size)
-
-  // allow(slow-guard): it looks at one count for each technician.
-  for record in take journal.recover() { history.add(record) }
-  Node { history, author, start }
+  var node = Node { history: History.new(crew_size), author, start }
+  for record in take journal.recover() { node.take_in(record) }
+  node
 }
 
 pub fn Node.view(edit self) -> Frozen<View> {
@@ -66,10 +64,11 @@ pub fn Node.receive(edit self, take message: Message, edit journal: Journal) -> 
   match take message {
     :have(version) => @history.missing_from(version).map(id => Message.record(@history.record(id)))
     :record(record) => {
-      id = record.id()
-      if not @history.has(id) {
-        @early[id] = record
-        @adopt_ready(edit journal)
+      if not @history.has(record.id()) and not @early.has(record.id()) {
+        // This needs no sync, as its author can always send it again. It's written even if it's
+        // early, or a node that crashes often could take forever to fill a long gap.
+        journal.append(record)
+        @take_in(record)
       }
 
       []
@@ -77,12 +76,11 @@ pub fn Node.receive(edit self, take message: Message, edit journal: Journal) -> 
   }
 }
 
-// Other people's records needn't be synced at once, as their authors can always send them again.
-fn Node.adopt_ready(edit self, edit journal: Journal) {
+// Holds a record until it's ready, and adopts all those that now are.
+fn Node.take_in(edit self, take record: Record) {
+  @early[record.id()] = record
   while @next_ready() is some(id) {
-    record = @early.swap_remove(id) else panic("a record that's ready is among the early ones")
-    journal.append(record)
-    @adopt(record)
+    @adopt(@early.swap_remove(id) else panic("a record that's ready is among the early ones"))
   }
 }
 

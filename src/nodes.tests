@@ -69,6 +69,19 @@ test "a crash keeps confirmed work and what it was built on, and the rest is fet
   expect first.node.history.version().counts == [1, 2, 0]
 }
 
+test "a record that came early outlives a crash once it's on disk" {
+  var first = boot(ann), second = boot(bob)
+  first.write(:job([connect(2, 5)]))
+  first.write(:job([connect(5, 10)]))
+  replies = first.receive(second.node.greeting())
+
+  second.receive(replies[1])
+  second.journal.sync()
+  second.crash()
+  second.receive(replies[0])
+  expect second.node.history == first.node.history
+}
+
 test "nobody hears of a job whose save didn't finish" {
   var first = boot(ann), second = boot(bob)
   first.journal.start_failing()
