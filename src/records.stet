@@ -40,6 +40,16 @@ pub data Finding { side: Side, connection: Connection? }
 
 // A wire that's followed tells of the side at its far end too.
 pub fn Observation.findings(self) -> List<Finding> {
+  claim result.has(Finding {
+    side: Side { terminal: @terminal, facing: :exchange },
+    connection: @incoming(),
+  })
+
+  claim result.has(Finding {
+    side: Side { terminal: @terminal, facing: :house },
+    connection: @outgoing(),
+  })
+
   incoming = @incoming()
   outgoing = @outgoing()
   var findings: List<Finding> = [
@@ -64,6 +74,12 @@ pub spec fn Observation.reports_on(self, side: Side) -> Bool {
 
 // The sides that the work changes or reports on. One may be listed more than once.
 pub fn Work.sides(self) -> List<Side> {
+  claim if self is :job(steps) {
+    every step in steps {
+      result.has(step.connection.start()) and result.has(step.connection.end())
+    }
+  }
+
   match self {
     :job(steps) => steps.flat_map(step => [step.connection.start(), step.connection.end()])
     :observation(observation) => observation.findings().map(finding => finding.side)
@@ -101,6 +117,16 @@ pub spec fn Work.contradicts(self, other: Work) -> Bool {
   self is :observation(a) and other is :observation(b) and any x in a.findings() {
     any y in b.findings() { x.side == y.side and x.connection != y.connection }
   }
+}
+
+// Two jobs that use one terminal always conflict, whichever of its sides they use.
+pub proof fn one_pair_claimed_twice(a: Work, b: Work, x: Step, y: Step) {
+  require a is :job(first) and first.has(x), b is :job(second) and second.has(y)
+  require [x.connection.from, x.connection.to].any(
+    end => end == y.connection.from or end == y.connection.to
+  )
+
+  claim a.conflicts_with(b)
 }
 
 fn any_names(steps: [Step], work: Work) -> Bool {

@@ -37,6 +37,12 @@ pub fn trace(view: View, start: Terminal) -> Line {
 
 // Traces a line from each terminal at the exchange.
 pub fn lines(plant: Plant, view: View) -> List<Line> {
+  claim every start, role in plant.roles {
+    if role == :exchange {
+      any line in result { line.is_traced_from(start, view) }
+    }
+  }
+
   claim every line in result {
     line.is_uncertain == any terminal in line.route { view.is_disputed(terminal) }
   }
