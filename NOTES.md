@@ -22,3 +22,28 @@
    offered as spare really is free.
 6. Technicians who have the same records see the same thing, in whatever order those arrived.
 7. Work that a device has confirmed is never lost, whatever crashes or goes missing on the network.
+
+## Other rules
+- A device refuses a job that uses a terminal which it shows as disputed, or that doesn't fit the
+  wiring which it shows. The script goes on, and the exit code is still 0.
+- A job depends on a set-aside record if it names a terminal which that record left disputed. The
+  same technician's other jobs are unaffected.
+- A set-aside record disputes every terminal that it names, and not just the one that was claimed
+  twice. A terminal stays disputed while either of its sides is in doubt.
+- An observation settles both sides of its terminal, and the side at the far end of each wire.
+- An observation clashes with a job that names any of the same terminals, when neither author knew
+  of the other's record. Two such observations clash only if they disagree about a side. An
+  observation that clashes is set aside, as a job is.
+- An observation needs no dispute. If it contradicts an accepted connection, it wins, and the other
+  end of that connection becomes disputed.
+- A record that clashes with several is reported with just one: the earliest by the technician who
+  was listed first.
+- A line that stops short of a house is `(open)`, and can still be certain. Pairs may be joined in a
+  ring, which is on no line and isn't spare.
+- A crash during a save keeps all of the record or none, as the seed decides. In `simulate`, a
+  technician only touches the wires once the device shows the record.
+- Nothing but `crash during` makes a script's story depend on the seed or the faults, apart from the
+  last line's counts.
+- A name is one word, with no `#`, `,`, `?` or control character, and isn't `nothing`.
+- A script is read in full first, so one with a mistake prints only that mistake.
+- `--loss` stops at 99, or a sync would never end. `--delay` stops at 100 ticks.
