@@ -74,16 +74,16 @@ pub spec fn Observation.reports_on(self, side: Side) -> Bool {
 
 // The sides that the work changes or reports on. One may be listed more than once.
 pub fn Work.sides(self) -> List<Side> {
-  claim if self is :job(steps) {
-    every step in steps {
-      result.has(step.connection.start()) and result.has(step.connection.end())
-    }
-  }
-
   match self {
     :job(steps) => steps.flat_map(step => [step.connection.start(), step.connection.end()])
     :observation(observation) => observation.findings().map(finding => finding.side)
   }
+}
+
+pub proof fn sides_cover_every_step(work: Work, step: Step) {
+  require work is :job(steps) and steps.has(step)
+
+  claim work.sides().has(step.connection.start()) and work.sides().has(step.connection.end())
 }
 
 pub fn Work.names(self, terminal: Terminal) -> Bool {
