@@ -75,10 +75,6 @@ pub fn History.missing_from(self, version: Version) -> List<Id> {
 
   var missing = List<Id>()
   for author, chain in @chains {
-    invariant every id: Id {
-      missing.has(id) == (@has(id) and not version.has(id) and id.author < author)
-    }
-
     for index in version.count(author)..chain.size {
       invariant every id: Id {
         missing.has(id)

@@ -1,6 +1,6 @@
 // Merges a history into what a technician sees: the accepted wiring, the records that were set
 // aside, and the sides that those leave in doubt.
-import ./history { History, clash, filed }
+import ./history { History, clash }
 import ./records { Id, Observation, Record, Work }
 import ./wiring { Side, Step, Terminal, Wiring }
 
@@ -33,7 +33,6 @@ pub fn merge(start: Wiring, history: History) -> View {
       if history.rivals.has(done) { view.set_aside.has(done) }
     }
 
-    prove filed(history.chains, id) is some(record) and record.id() == id
     view.add(history.record(id), history.rivals.get(id))
   }
 

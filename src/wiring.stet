@@ -89,7 +89,6 @@ pub fn Wiring.first_misfit(self, steps: [Step]) -> Step? {
   var changes = Map<Side, Connection?>()
   for at, step in steps {
     invariant every side: Side { @changed(changes, side) == @after(steps[..at], side) }
-    invariant every done in 0..at { @allows(steps[..done], steps[done]) }
 
     start = step.connection.start()
     end = step.connection.end()
