@@ -140,6 +140,6 @@ pub fn History.in_order(self) -> List<Id> {
   claim every id: Id { result.has(id) == @has(id) }
 
   var ids = @missing_from(Version { counts: [] })
-  ids.sort_by_int(id => @record(id).seen.counts.sum())
+  ids.sort_by_int(id => @record(id).rank().depth)
   ids
 }

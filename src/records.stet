@@ -31,6 +31,13 @@ pub Record is Bytes
 
 pub fn Record.id(self) -> Id { Id { author: @author, index: @seen.count(@author) } }
 
+// Records are merged in order of rank. `depth` is how many records the author had.
+pub data Rank { depth: Int, id: Id }
+
+pub Rank is Ordered
+
+pub fn Record.rank(self) -> Rank { Rank { depth: @seen.counts.sum(), id: @id() } }
+
 pub fn Observation.incoming(self) -> Connection? { Connection { from: try @from, to: @terminal } }
 
 pub fn Observation.outgoing(self) -> Connection? { Connection { from: @terminal, to: try @to } }

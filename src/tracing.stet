@@ -56,7 +56,7 @@ pub fn lines(plant: Plant, view: View) -> List<Line> {
 pub fn lines_in_doubt(view: View, traced: [Line]) -> Map<Id, List<Terminal>> {
   var starts = Map<Id, List<Terminal>>()
   for _, causes in view.doubts {
-    for id in causes { starts[id] = [] }
+    for cause in causes { starts[cause.id] = [] }
   }
 
   for line in traced {

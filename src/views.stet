@@ -1,7 +1,7 @@
 // Merges a history into what a technician sees: the accepted wiring, the records that were set
 // aside, and the sides that those leave in doubt.
 import ./history { History, clash }
-import ./records { Id, Observation, Record, Work }
+import ./records { Id, Observation, Rank, Record, Work }
 import ./wiring { Side, Step, Terminal, Wiring }
 
 // Why a record was set aside.
@@ -17,7 +17,7 @@ pub type View {
   pub readonly doubts: Map<Side, Causes> = Map(),
 }
 
-type Causes = List<Id> where it.size > 0
+type Causes = List<Rank> where it.size > 0
 
 pub fn merge(start: Wiring, history: History) -> View {
   claim every a: Id {
@@ -48,12 +48,14 @@ pub fn View.is_disputed(self, terminal: Terminal) -> Bool {
 
 // The records that put either side of a terminal in doubt, in the order that they did.
 pub fn View.causes(self, terminal: Terminal) -> List<Id> {
-  var causes = Set<Id>()
+  var causes = List<Rank>()
   for facing in wiring.Facing.all {
-    if @doubts.get(Side { terminal, facing }) is some(ids) { causes.extend(ids) }
+    if @doubts.get(Side { terminal, facing }) is some(ranks) { causes.extend(ranks) }
   }
 
-  causes.into_list()
+  causes.sort()
+  causes.dedup()
+  causes.map(cause => cause.id)
 }
 
 // Says why a job couldn't be accepted next, if it clashes with nothing.
@@ -119,12 +121,12 @@ pub fn View.add(edit self, record: Record, rival: Id?) {
       if @objection(steps) is some(reason) { return @put_aside(record, reason) }
       if @wiring.apply(steps) is not none { panic("a job that nothing objects to fits") }
     }
-    :observation(observation) => @rule(observation, record.id())
+    :observation(observation) => @rule(observation, record.rank())
   }
 }
 
 // Takes an observation as the truth about the sides that it reports on.
-fn View.rule(edit self, observation: Observation, id: Id) {
+fn View.rule(edit self, observation: Observation, rank: Rank) {
   claim every finding in observation.findings() {
     @wiring.at(finding.side) == finding.connection and not @doubts.has(finding.side)
   }
@@ -136,8 +138,8 @@ fn View.rule(edit self, observation: Observation, id: Id) {
   for finding in findings {
     // If a wire isn't where it was thought to be, nobody knows what's at its other end either.
     if @wiring.at(finding.side) is some(thought) and thought != finding.connection {
-      cast_doubt(edit @doubts, thought.start(), id)
-      cast_doubt(edit @doubts, thought.end(), id)
+      cast_doubt(edit @doubts, thought.start(), rank)
+      cast_doubt(edit @doubts, thought.end(), rank)
     }
   }
 
@@ -150,11 +152,12 @@ fn View.rule(edit self, observation: Observation, id: Id) {
 }
 
 fn View.put_aside(edit self, record: Record, reason: Reason) {
-  @set_aside[record.id()] = reason
-  for side in record.work.sides() { cast_doubt(edit @doubts, side, record.id()) }
+  rank = record.rank()
+  @set_aside[rank.id] = reason
+  for side in record.work.sides() { cast_doubt(edit @doubts, side, rank) }
 }
 
-fn cast_doubt(edit doubts: Map<Side, Causes>, side: Side, cause: Id) {
+fn cast_doubt(edit doubts: Map<Side, Causes>, side: Side, cause: Rank) {
   edit causes = doubts.get_or_insert(side, [cause])
   if causes.last() != cause { causes.push(cause) }
 }

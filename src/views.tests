@@ -92,3 +92,17 @@ test "a surprise on site puts the far end of the missing wire in doubt" {
   expect view.wiring == wired([connect(0, 2), connect(2, 7), connect(1, 3)])
   expect view.disputed() == [3, 6] and view.causes(3) == [first_of(cy)]
 }
+
+test "a dependent job is blamed on the latest cause, whichever side of the terminal that is on" {
+  (first, latest) = each((connect(4, 8), connect(9, 4)), (connect(8, 4), connect(4, 9)))
+  view = merged([
+    written(bob, [0, 0, 0], :job([first])),
+    written(cy, [0, 0, 0], found(none, 8, none)),
+    written(ann, [0, 1, 0], :job([latest])),
+    written(bob, [1, 1, 0], :job([connect(4, 5)])),
+  ])
+
+  dependent = Id { author: bob, index: 1 }
+  expect view.set_aside[dependent] == :depends_on(first_of(ann), 4)
+  expect view.causes(4) == [first_of(bob), first_of(ann), dependent]
+}
