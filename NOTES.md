@@ -30,7 +30,10 @@
   same technician's other jobs are unaffected.
 - A set-aside record disputes every terminal that it names, and not just the one that was claimed
   twice. A terminal stays disputed while either of its sides is in doubt.
-- An observation settles both sides of its terminal, and the side at the far end of each wire.
+- An observation settles both sides of its terminal, and the side at the far end of each wire. It
+  doesn't settle a set-aside observation that its author hadn't heard of, even if the two agree.
+- A dependent job is reported with the first disputed terminal that it names, and the last record
+  in the merge that put that terminal in doubt. `because of` lists records in the merge's order.
 - An observation clashes with a job that names any of the same terminals, when neither author knew
   of the other's record. Two such observations clash only if they disagree about a side. An
   observation that clashes is set aside, as a job is.

@@ -140,7 +140,7 @@ test "what's set aside stays in doubt until a later ruling, and no job is built 
   rulings = accepted.filter(record => record.work is :observation(_))
 
   for record in records {
-    if record.work is :observation(_) or not view.set_aside.has(record.id()) { continue }
+    if not view.set_aside.has(record.id()) { continue }
     for side in record.work.sides() {
       expect view.is_disputed(side.terminal) or is_ruled_on(side, record, rulings)
       for job in accepted {

@@ -1,7 +1,7 @@
 // Merges a history into what a technician sees: the accepted wiring, the records that were set
 // aside, and the sides that those leave in doubt.
 import ./history { History, clash }
-import ./records { Id, Observation, Rank, Record, Work }
+import ./records { Id, Observation, Rank, Record, Version, Work }
 import ./wiring { Side, Step, Terminal, Wiring }
 
 // Why a record was set aside.
@@ -104,7 +104,8 @@ pub fn View.add(edit self, record: Record, rival: Id?) {
   // An observation that's accepted is a ruling on each side that it reports on.
   claim if is_accepted and record.work is :observation(observation) {
     every finding in observation.findings() {
-      @wiring.at(finding.side) == finding.connection and not @doubts.has(finding.side)
+      @wiring.at(finding.side) == finding.connection
+        and @doubts.has(finding.side) == (old self).outlasts_ruling(finding.side, record.seen)
     }
   }
 
@@ -121,14 +122,15 @@ pub fn View.add(edit self, record: Record, rival: Id?) {
       if @objection(steps) is some(reason) { return @put_aside(record, reason) }
       if @wiring.apply(steps) is not none { panic("a job that nothing objects to fits") }
     }
-    :observation(observation) => @rule(observation, record.rank())
+    :observation(observation) => @rule(observation, record.seen, record.rank())
   }
 }
 
 // Takes an observation as the truth about the sides that it reports on.
-fn View.rule(edit self, observation: Observation, rank: Rank) {
+fn View.rule(edit self, observation: Observation, seen: Version, rank: Rank) {
   claim every finding in observation.findings() {
-    @wiring.at(finding.side) == finding.connection and not @doubts.has(finding.side)
+    @wiring.at(finding.side) == finding.connection
+      and @doubts.has(finding.side) == (old self).outlasts_ruling(finding.side, seen)
   }
 
   claim every side, _ in old @doubts { @doubts.has(side) or observation.reports_on(side) }
@@ -143,12 +145,24 @@ fn View.rule(edit self, observation: Observation, rank: Rank) {
     }
   }
 
-  for finding in findings { @doubts.swap_remove(finding.side) }
+  for finding in findings { @settle(finding.side, seen) }
 
   @wiring.clear(Side { terminal: observation.terminal, facing: :exchange })
   @wiring.clear(Side { terminal: observation.terminal, facing: :house })
   if observation.incoming() is some(wire) { @wiring.join(wire) }
   if observation.outgoing() is some(wire) { @wiring.join(wire) }
+}
+
+pub spec fn View.outlasts_ruling(self, side: Side, seen: Version) -> Bool {
+  @doubts.get(side) is some(causes)
+    and any cause in causes { @set_aside.has(cause.id) and not seen.has(cause.id) }
+}
+
+// Lifts a side's doubts, except those from set-aside records that the observer hadn't heard of.
+fn View.settle(edit self, side: Side, seen: Version) {
+  causes = @doubts.get(side) else return
+  unheard = causes.filter(cause => @set_aside.has(cause.id) and not seen.has(cause.id))
+  if unheard.is_empty() { @doubts.swap_remove(side) } else { @doubts[side] = unheard }
 }
 
 fn View.put_aside(edit self, record: Record, reason: Reason) {

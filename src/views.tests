@@ -106,3 +106,25 @@ test "a dependent job is blamed on the latest cause, whichever side of the termi
   expect view.set_aside[dependent] == :depends_on(first_of(ann), 4)
   expect view.causes(4) == [first_of(bob), first_of(ann), dependent]
 }
+
+test "a set-aside observation is only settled by an observer who had it, whoever is listed first" {
+  (first, second) = each((ann, cy), (cy, ann))
+  records = [
+    written(bob, [0, 0, 0], :job([connect(4, 5)])),
+    written(first, [0, 0, 0], found(1, 3, 4)),
+    written(second, [0, 0, 0], found(none, 1, 3)),
+  ]
+
+  view = merged(records)
+  expect not view.set_aside.has(first_of(second)) and view.causes(1) == [first_of(first)]
+  expect not merged(records[..] + [written(second, [1, 1, 1], found(none, 1, 3))]).is_disputed(1)
+}
+
+test "two who each find one end of a wire gone leave no doubt, though neither had heard" {
+  (first, second) = each((ann, cy), (cy, ann))
+  view = merged([
+    written(first, [0, 0, 0], found(0, 2, none)),
+    written(second, [0, 0, 0], found(none, 6, none)),
+  ])
+  expect view.wiring.is_bare(6) and view.disputed() == []
+}
