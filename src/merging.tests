@@ -4,11 +4,12 @@ import random
 import ./copper { Copper }
 import ./crews { Conditions, Crew }
 import ./history { History }
+import ./model { Model, wire_on }
 import ./network { Faults }
 import ./records { Author, Id, Record, Work }
-import ./samples { connect, disconnect, district }
+import ./samples { connect, disconnect, district, found }
 import ./views { View }
-import ./wiring { Side, Step }
+import ./wiring { Side, Step, Terminal }
 import ./tracing
 
 // A job that fits the view, made of connections between any terminals that a line could join.
@@ -36,6 +37,21 @@ fn any_job(view: View, edit rng: random.Rng) -> List<Step> {
   steps
 }
 
+// An observation that has nothing to do with the real wires.
+fn any_observation(edit rng: random.Rng) -> Work {
+  terminal = rng.below(11)
+  from = rng.between(0, 7)
+  to = rng.between(3, 10)
+  found(
+    if terminal >= 3 and from != terminal and rng.chance(0.6) { from } else { none },
+    terminal,
+    if terminal <= 7 and to != terminal and rng.chance(0.6) { to } else { none },
+  )
+}
+
+// On a careless day, some work goes unrecorded and some observations are mistaken.
+type Habits = careful | careless
+
 data Day { crew: Crew, copper: Copper, confirmed: Map<Id, Work> }
 
 fn Day.work(edit self, author: Author, work: Work, crashes: Bool) {
@@ -53,8 +69,27 @@ fn Day.work(edit self, author: Author, work: Work, crashes: Bool) {
   if work is :job(steps) { @copper.perform(steps) }
 }
 
+// Compares what a device shows with the model's merge of the records that it has.
+fn Day.check_view(edit self, author: Author) {
+  view = @crew.view(author).value
+  start = [connect(0, 3), connect(3, 8), connect(1, 4), connect(4, 9)].map(step => step.connection)
+  expected = Model.new(start, all_records(@crew.history(author)))
+  expect view.set_aside.map((id, reason) => (id, reason)) == expected.set_aside
+  for terminal in 0..11 {
+    expect view.causes(terminal) == expected.causes(terminal)
+    for facing in wiring.Facing.all {
+      side = Side { terminal, facing }
+      expect view.wiring.at(side) == wire_on(expected.wires, side)
+    }
+  }
+}
+
+fn any_day(seed: Int, habits: Habits) -> Day {
+  watch_day(seed, habits, (edit _day) => {})
+}
+
 // Ends with everybody in sync.
-fn any_day(seed: Int) -> Day {
+fn watch_day(seed: Int, habits: Habits, after_visit: fn(edit Day)) -> Day {
   var rng = random.new(seed)
   conditions = Conditions {
     seed,
@@ -72,8 +107,14 @@ fn any_day(seed: Int) -> Day {
   ticks_between = rng.between(1, 20)
   for _ in 0..rng.between(1, 30) {
     author = rng.below(3)
+    if habits == :careless and rng.chance(0.2) {
+      day.copper.perform(any_job(day.crew.view(author).value, edit rng))
+    }
+
     work: Work = if rng.chance(0.5) {
       :job(any_job(day.crew.view(author).value, edit rng))
+    } else if habits == :careless and rng.chance(0.3) {
+      any_observation(edit rng)
     } else {
       :observation(day.copper.observe(rng.below(11)))
     }
@@ -81,14 +122,23 @@ fn any_day(seed: Int) -> Day {
     day.work(author, work, rng.chance(0.1))
     online = day.crew.everybody().filter(_ => rng.chance(0.8))
     for _ in 0..rng.below(ticks_between) { day.crew.tick(online) }
+    after_visit(edit day)
   }
 
   day.crew.sync(day.crew.everybody())
   day
 }
 
+test "all day, each device shows what a plain model makes of its records" (seed: Int) {
+  var day = watch_day(seed, each(Habits.all), (edit so_far) => {
+    for author in 0..3 { so_far.check_view(author) }
+  })
+
+  day.check_view(0)
+}
+
 test "everybody ends with all confirmed work, and the same view of it" (seed: Int) {
-  var day = any_day(seed)
+  var day = any_day(seed, each(Habits.all))
   fresh = views.merge(district().wiring, day.crew.history(0))
   for author in day.crew.everybody() {
     expect day.crew.view(author).value == fresh
@@ -98,7 +148,7 @@ test "everybody ends with all confirmed work, and the same view of it" (seed: In
 }
 
 test "certain lines and spare pairs are as the real wires have them" (seed: Int) {
-  var day = any_day(seed)
+  var day = any_day(seed, :careful)
   view = day.crew.view(0).value
   expect day.copper.find_mistake(view) is none
   for line in tracing.lines(district(), view) {
@@ -114,7 +164,7 @@ test "certain lines and spare pairs are as the real wires have them" (seed: Int)
 }
 
 test "one round of the terminals settles every dispute" (seed: Int) {
-  var day = any_day(seed)
+  var day = any_day(seed, each(Habits.all))
   for terminal in district().terminals() {
     day.work(1, :observation(day.copper.observe(terminal)), false)
   }
@@ -133,7 +183,7 @@ fn is_ruled_on(side: Side, record: Record, rulings: [Record]) -> Bool {
 }
 
 test "what's set aside stays in doubt until a later ruling, and no job is built on it" (seed: Int) {
-  var day = any_day(seed)
+  var day = any_day(seed, each(Habits.all))
   view = day.crew.view(0).value
   records = all_records(day.crew.history(0))
   accepted = records.filter(record => not view.set_aside.has(record.id()))
@@ -152,12 +202,13 @@ test "what's set aside stays in doubt until a later ruling, and no job is built 
   }
 }
 
-test "a job is only set aside for a clash, or for what one left in doubt" (seed: Int) {
-  var day = any_day(seed)
+test "a job is only set aside for a clash, or for what was left in doubt" (seed: Int) {
+  habits = each(Habits.all)
+  var day = any_day(seed, habits)
   history = day.crew.history(0)
   view = views.merge(district().wiring, history)
   for id, reason in view.set_aside {
-    expect not history.rivals.is_empty()
+    if habits == :careful { expect not history.rivals.is_empty() }
     expect reason is not :misfit(_)
     if reason is :clashes_with(rival) { expect history.rivals.get(id) == rival }
     if reason is :depends_on(cause, terminal) {
@@ -170,4 +221,34 @@ test "a job is only set aside for a clash, or for what one left in doubt" (seed:
       }
     }
   }
+}
+
+test "a record puts in doubt just the lines that pass through a terminal which it disputes" (
+  seed: Int,
+) {
+  var day = any_day(seed, each(Habits.all))
+  view = day.crew.view(0).value
+  lines = tracing.lines(district(), view)
+  var expected = Map<Id, List<Terminal>>()
+  for id in district().terminals().flat_map(terminal => view.causes(terminal)) {
+    affected = lines.filter(line => line.route.any(terminal => view.causes(terminal).has(id)))
+    expected[id] = affected.map(line => line.route[0])
+  }
+
+  expect tracing.lines_in_doubt(view, lines) == expected
+}
+
+test "careless days get as far as a displaced wire, and observers who disagree" {
+  var displaced = 0, disagreed = 0
+  for seed in 0..40 {
+    var day = any_day(seed, :careless)
+    view = day.crew.view(0).value
+    history = day.crew.history(0)
+    displaced += view.doubts.count((_, causes) => not view.set_aside.has(causes[0].id))
+    disagreed += history.rivals.count(
+      (a, b) => [a, b].all(id => history.record(id).work is :observation(_))
+    )
+  }
+
+  expect displaced > 0 and disagreed > 0
 }
