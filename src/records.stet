@@ -57,6 +57,11 @@ pub fn Observation.findings(self) -> List<Finding> {
     connection: @outgoing(),
   })
 
+  claim every finding: Finding {
+    result.has(finding)
+      == (@reports_on(finding.side) and finding.connection == @found_on(finding.side))
+  }
+
   incoming = @incoming()
   outgoing = @outgoing()
   var findings: List<Finding> = [
@@ -79,6 +84,29 @@ pub spec fn Observation.reports_on(self, side: Side) -> Bool {
   side.terminal == @terminal or side.terminal == if side.facing == :house { @from } else { @to }
 }
 
+// What was found on a side, if it's one that the observation reports on.
+pub spec fn Observation.found_on(self, side: Side) -> Connection? {
+  if side.facing == :house {
+    Connection {
+      from: side.terminal,
+      to: if side.terminal == @terminal { try @to } else { @terminal },
+    }
+  } else {
+    Connection {
+      from: if side.terminal == @terminal { try @from } else { @terminal },
+      to: side.terminal,
+    }
+  }
+}
+
+// Whether the work changes a side, or reports on it.
+pub spec fn Work.touches(self, side: Side) -> Bool {
+  match self {
+    :job(steps) => any step in steps { step.connection.uses_side(side) }
+    :observation(observation) => observation.reports_on(side)
+  }
+}
+
 // The sides that the work changes or reports on. One may be listed more than once.
 pub fn Work.sides(self) -> List<Side> {
   match self {
@@ -93,7 +121,15 @@ pub proof fn sides_cover_every_step(work: Work, step: Step) {
   claim work.sides().has(step.connection.start()) and work.sides().has(step.connection.end())
 }
 
+pub proof fn sides_are_those_touched(work: Work) {
+  claim every side: Side { work.sides().has(side) == work.touches(side) }
+}
+
 pub fn Work.names(self, terminal: Terminal) -> Bool {
+  claim result
+    == (@touches(Side { terminal, facing: :exchange })
+      or @touches(Side { terminal, facing: :house }))
+
   match self {
     :job(steps) =>
       steps.any(step => step.connection.from == terminal or step.connection.to == terminal)

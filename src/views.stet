@@ -1,7 +1,7 @@
 // Merges a history into what a technician sees: the accepted wiring, the records that were set
 // aside, and the sides that those leave in doubt.
 import ./history { History, clash }
-import ./records { Id, Observation, Rank, Record, Version, Work }
+import ./records { Finding, Id, Observation, Rank, Record, Version, Work }
 import ./wiring { Side, Step, Terminal, Wiring }
 
 // Why a record was set aside.
@@ -46,21 +46,51 @@ pub fn View.is_disputed(self, terminal: Terminal) -> Bool {
     or @doubts.has(Side { terminal, facing: :house })
 }
 
+// Whether the record is among those that leave a side in doubt.
+pub spec fn View.blames(self, side: Side, id: Id) -> Bool { lists_cause(@doubts, side, id) }
+
+spec fn lists_cause(doubts: Map<Side, Causes>, side: Side, id: Id) -> Bool {
+  doubts.get(side) is some(causes) and any cause in causes { cause.id == id }
+}
+
+pub spec fn View.is_disputed_by(self, terminal: Terminal, id: Id) -> Bool {
+  @blames(Side { terminal, facing: :exchange }, id)
+    or @blames(Side { terminal, facing: :house }, id)
+}
+
+// A terminal is disputed exactly when some record is blamed for one of its sides.
+pub proof fn every_dispute_has_a_cause(view: View, terminal: Terminal) {
+  claim view.is_disputed(terminal) == any id: Id { view.is_disputed_by(terminal, id) }
+
+  prove every side, causes in view.doubts { view.blames(side, causes[0].id) }
+}
+
 // The records that put either side of a terminal in doubt, in the order that they did.
 pub fn View.causes(self, terminal: Terminal) -> List<Id> {
-  var causes = List<Rank>()
-  for facing in wiring.Facing.all {
-    if @doubts.get(Side { terminal, facing }) is some(ranks) { causes.extend(ranks) }
-  }
+  claim every id: Id { result.has(id) == @is_disputed_by(terminal, id) }
 
+  var causes = List<Rank>()
+  if @doubts.get(Side { terminal, facing: :exchange }) is some(ranks) { causes.extend(ranks) }
+  if @doubts.get(Side { terminal, facing: :house }) is some(ranks) { causes.extend(ranks) }
+  spec unsorted = causes
   causes.sort()
   causes.dedup()
-  causes.map(cause => cause.id)
+  prove every cause: Rank { causes.has(cause) == unsorted.has(cause) }
+  prove every id: Id {
+    if @is_disputed_by(terminal, id) {
+      any cause in unsorted { cause.id == id }
+    }
+  }
+
+  ids = causes.map(cause => cause.id)
+  prove every cause in unsorted { ids.has(cause.id) } by { prove causes.has(cause) }
+  ids
 }
 
 // Says why a job couldn't be accepted next, if it clashes with nothing.
 pub fn View.objection(self, steps: [Step]) -> Reason? {
   claim (result is none) == @has_room_for(steps)
+  claim if result is some(reason) { @bears_out(reason, steps) }
 
   for step in steps {
     for terminal in [step.connection.from, step.connection.to] {
@@ -77,12 +107,26 @@ pub spec fn View.has_room_for(self, steps: [Step]) -> Bool {
   }) and every at, step in steps { @wiring.allows(steps[..at], step) }
 }
 
+// Whether this is a true objection to a job.
+pub spec fn View.bears_out(self, reason: Reason, steps: [Step]) -> Bool {
+  match reason {
+    :clashes_with(_) => false
+    :depends_on(cause, terminal) => @is_disputed_by(terminal, cause) and any step in steps {
+      step.connection.from == terminal or step.connection.to == terminal
+    }
+    :misfit(misfit) => any at, step in steps {
+      step == misfit and not @wiring.allows(steps[..at], step)
+    }
+  }
+}
+
 fn View.latest_cause(self, terminal: Terminal) -> Id {
   @causes(terminal).last() else panic("a disputed terminal has a cause")
 }
 
 // Merges the next record. `rival` is one that it clashes with, if there's any.
 pub fn View.add(edit self, record: Record, rival: Id?) {
+  require not @set_aside.has(record.id())
   spec is_accepted = rival is none
     and if record.work is :job(steps) { (old self).has_room_for(steps) } else { true }
 
@@ -94,19 +138,38 @@ pub fn View.add(edit self, record: Record, rival: Id?) {
   }
 
   claim if is_accepted { identical(@set_aside, old @set_aside) }
-  claim every id, _ in old @set_aside { @set_aside.has(id) }
+  claim every id: Id {
+    id == record.id() or @set_aside.get(id) == (old @set_aside).get(id)
+  }
 
-  // A job that's accepted takes all of its steps.
+  // The reason that's given is true.
+  claim if @set_aside.get(record.id()) is some(reason) {
+    if rival is some(other) {
+      reason == :clashes_with(other)
+    } else {
+      record.work is :job(steps) and (old self).bears_out(reason, steps)
+    }
+  }
+
+  // A record that's set aside is blamed for its own sides, and no other doubt comes or goes.
+  claim if not is_accepted {
+    every side: Side {
+      every id: Id {
+        @blames(side, id)
+          == ((old self).blames(side, id) or (id == record.id() and record.work.touches(side)))
+      }
+    }
+  }
+
+  // A job that's accepted takes all of its steps, and neither casts a doubt nor lifts one.
   claim if is_accepted and record.work is :job(steps) {
-    every side: Side { @wiring.at(side) == (old @wiring).after(steps, side) }
+    identical(@doubts, old @doubts)
+      and every side: Side { @wiring.at(side) == (old @wiring).after(steps, side) }
   }
 
   // An observation that's accepted is a ruling on each side that it reports on.
   claim if is_accepted and record.work is :observation(observation) {
-    every finding in observation.findings() {
-      @wiring.at(finding.side) == finding.connection
-        and @doubts.has(finding.side) == (old self).outlasts_ruling(finding.side, record.seen)
-    }
+    @follows_ruling(old self, observation, record.seen, record.id())
   }
 
   // Nothing else lifts a doubt.
@@ -126,52 +189,193 @@ pub fn View.add(edit self, record: Record, rival: Id?) {
   }
 }
 
+// Whether this is `before` with one more observation accepted, whose author had `seen`.
+// - A side that it reports on holds what was found there. It's only in doubt for the set-aside
+//   records that the author hadn't heard of.
+// - The far end of a wire that it displaces is bare, and in doubt.
+// - Every other side is as it was.
+pub spec fn View.follows_ruling(
+  self,
+  before: View,
+  observation: Observation,
+  seen: Version,
+  ruling: Id,
+) -> Bool {
+  (every side: Side {
+    @wiring.at(side)
+      == if observation.reports_on(side) {
+        observation.found_on(side)
+      } else if displaces(observation, before.wiring, side) {
+        none
+      } else {
+        before.wiring.at(side)
+      }
+  })
+    and every side: Side {
+      every id: Id {
+        @blames(side, id)
+          == if observation.reports_on(side) {
+            before.blames(side, id) and before.set_aside.has(id) and not seen.has(id)
+          } else {
+            before.blames(side, id)
+              or (id == ruling and displaces(observation, before.wiring, side))
+          }
+      }
+    }
+}
+
+// Whether nobody looked at this side, but its wire was found missing from the other end.
+pub spec fn displaces(observation: Observation, wiring: Wiring, side: Side) -> Bool {
+  not observation.reports_on(side)
+    and wiring.at(side) is some(wire)
+    and (observation.reports_on(wire.start()) or observation.reports_on(wire.end()))
+}
+
 // Takes an observation as the truth about the sides that it reports on.
 fn View.rule(edit self, observation: Observation, seen: Version, rank: Rank) {
-  claim every finding in observation.findings() {
-    @wiring.at(finding.side) == finding.connection
-      and @doubts.has(finding.side) == (old self).outlasts_ruling(finding.side, seen)
-  }
-
+  proved require not @set_aside.has(rank.id)
+  claim @follows_ruling(old self, observation, seen, rank.id)
   claim every side, _ in old @doubts { @doubts.has(side) or observation.reports_on(side) }
   claim identical(@set_aside, old @set_aside)
 
   findings = observation.findings()
-  for finding in findings {
-    // If a wire isn't where it was thought to be, nobody knows what's at its other end either.
-    if @wiring.at(finding.side) is some(thought) and thought != finding.connection {
-      cast_doubt(edit @doubts, thought.start(), rank)
-      cast_doubt(edit @doubts, thought.end(), rank)
+  prove every side: Side {
+    if observation.reports_on(side) {
+      findings.has(Finding { side, connection: observation.found_on(side) })
     }
   }
 
-  for finding in findings { @settle(finding.side, seen) }
+  prove every side: Side {
+    if not observation.reports_on(side) {
+      displaces(observation, @wiring, side)
+        == any finding in findings { upsets(finding, @wiring, side) }
+    }
+  }
 
-  @wiring.clear(Side { terminal: observation.terminal, facing: :exchange })
-  @wiring.clear(Side { terminal: observation.terminal, facing: :house })
-  if observation.incoming() is some(wire) { @wiring.join(wire) }
-  if observation.outgoing() is some(wire) { @wiring.join(wire) }
+  doubt_surprises(edit @doubts, @wiring, findings, rank)
+  spec doubted = @doubts
+  for at, finding in findings {
+    invariant every side: Side {
+      every id: Id {
+        lists_cause(@doubts, side, id)
+          == (lists_cause(doubted, side, id)
+            and ((@set_aside.has(id) and not seen.has(id))
+              or every done in findings[..at] { done.side != side }))
+      }
+    }
+
+    settle(edit @doubts, finding.side, @set_aside, seen)
+  }
+
+  rewire(edit @wiring, observation)
 }
 
-pub spec fn View.outlasts_ruling(self, side: Side, seen: Version) -> Bool {
-  @doubts.get(side) is some(causes)
-    and any cause in causes { @set_aside.has(cause.id) and not seen.has(cause.id) }
+// Whether the side is an end of a wire that wasn't where the finding looked for it.
+spec fn upsets(finding: Finding, wiring: Wiring, side: Side) -> Bool {
+  wiring.at(finding.side) is some(wire) and wire != finding.connection and wire.uses_side(side)
+}
+
+// If a wire isn't where it was thought to be, nobody knows what's at its other end either.
+fn doubt_surprises(
+  edit doubts: Map<Side, Causes>,
+  wiring: Wiring,
+  findings: [Finding],
+  cause: Rank,
+) {
+  claim every side: Side {
+    every id: Id {
+      lists_cause(doubts, side, id)
+        == (lists_cause(old doubts, side, id)
+          or (id == cause.id and any finding in findings { upsets(finding, wiring, side) }))
+    }
+  }
+
+  for at, finding in findings {
+    invariant every side: Side {
+      every id: Id {
+        lists_cause(doubts, side, id)
+          == (lists_cause(old doubts, side, id)
+            or (id == cause.id and any done in findings[..at] { upsets(done, wiring, side) }))
+      }
+    }
+
+    if wiring.at(finding.side) is some(thought) and thought != finding.connection {
+      cast_doubt(edit doubts, thought.start(), cause)
+      cast_doubt(edit doubts, thought.end(), cause)
+    }
+  }
 }
 
 // Lifts a side's doubts, except those from set-aside records that the observer hadn't heard of.
-fn View.settle(edit self, side: Side, seen: Version) {
-  causes = @doubts.get(side) else return
-  unheard = causes.filter(cause => @set_aside.has(cause.id) and not seen.has(cause.id))
-  if unheard.is_empty() { @doubts.swap_remove(side) } else { @doubts[side] = unheard }
+fn settle(
+  edit doubts: Map<Side, Causes>,
+  settled: Side,
+  set_aside: Map<Id, Reason>,
+  seen: Version,
+) {
+  claim every side: Side {
+    every id: Id {
+      lists_cause(doubts, side, id)
+        == (lists_cause(old doubts, side, id)
+          and (side != settled or (set_aside.has(id) and not seen.has(id))))
+    }
+  }
+
+  causes = doubts.get(settled) else return
+  unheard = causes.filter(cause => set_aside.has(cause.id) and not seen.has(cause.id))
+  if unheard.is_empty() { doubts.swap_remove(settled) } else { doubts[settled] = unheard }
+}
+
+fn rewire(edit wiring: Wiring, observation: Observation) {
+  claim every side: Side {
+    wiring.at(side)
+      == if observation.reports_on(side) {
+        observation.found_on(side)
+      } else if displaces(observation, old wiring, side) {
+        none
+      } else {
+        (old wiring).at(side)
+      }
+  }
+
+  wiring.clear(Side { terminal: observation.terminal, facing: :exchange })
+  wiring.clear(Side { terminal: observation.terminal, facing: :house })
+  if observation.incoming() is some(wire) { wiring.join(wire) }
+  if observation.outgoing() is some(wire) { wiring.join(wire) }
 }
 
 fn View.put_aside(edit self, record: Record, reason: Reason) {
+  claim every side: Side {
+    every id: Id {
+      @blames(side, id)
+        == ((old self).blames(side, id) or (id == record.id() and record.work.touches(side)))
+    }
+  }
+
   rank = record.rank()
   @set_aside[rank.id] = reason
-  for side in record.work.sides() { cast_doubt(edit @doubts, side, rank) }
+  sides = record.work.sides()
+  proof records.sides_are_those_touched(record.work)
+  for at, side in sides {
+    invariant every other: Side {
+      every id: Id {
+        @blames(other, id)
+          == ((old self).blames(other, id) or (id == rank.id and sides[..at].has(other)))
+      }
+    }
+
+    cast_doubt(edit @doubts, side, rank)
+  }
 }
 
-fn cast_doubt(edit doubts: Map<Side, Causes>, side: Side, cause: Rank) {
-  edit causes = doubts.get_or_insert(side, [cause])
+fn cast_doubt(edit doubts: Map<Side, Causes>, doubted: Side, cause: Rank) {
+  claim every side: Side {
+    every id: Id {
+      lists_cause(doubts, side, id)
+        == (lists_cause(old doubts, side, id) or (side == doubted and id == cause.id))
+    }
+  }
+
+  edit causes = doubts.get_or_insert(doubted, [cause])
   if causes.last() != cause { causes.push(cause) }
 }

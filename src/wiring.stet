@@ -85,6 +85,9 @@ pub spec fn Wiring.allows(self, earlier: [Step], step: Step) -> Bool {
 // Returns the first step that can't be taken after the ones before it.
 pub fn Wiring.first_misfit(self, steps: [Step]) -> Step? {
   claim (result is none) == every at, step in steps { @allows(steps[..at], step) }
+  claim if result is some(misfit) {
+    any at, step in steps { step == misfit and not @allows(steps[..at], step) }
+  }
 
   var changes = Map<Side, Connection?>()
   for at, step in steps {
