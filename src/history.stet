@@ -7,15 +7,30 @@ pub type History {
   pub readonly chains: List<List<Record>>,
   // For each record that clashes with any, the lowest id among those.
   pub readonly rivals: Map<Id, Id> = Map(),
+  // The depth of each record's rank, so that it's only added up once.
+  depths: List<List<Int>>,
 }
   // Each record is filed under its id, and all that its author had is here too.
   claim every id: Id {
     if filed(@chains, id) is some(record) { record.id() == id and covers(@chains, record.seen) }
   }
-  // No clash is missed.
+  // A record is deeper than any that its author had.
   claim every a: Id {
     every b: Id {
-      if clash(@chains, a, b) { @rivals.has(a) }
+      if had(@chains, b, a) { depth(@chains, a) < depth(@chains, b) }
+    }
+  }
+  claim @depths.size == @chains.size and every author, chain in @chains {
+    @depths[author].size == chain.size
+      and every index, record in chain { @depths[author][index] == record.seen.total() }
+  }
+  claim every id: Id {
+    if filed(@chains, id) is some(record) { record.seen.counts.size == @chains.size }
+  }
+  // No clash is missed, and the rival that's kept is the lowest.
+  claim every a: Id {
+    every b: Id {
+      if clash(@chains, a, b) { @rivals.get(a) is some(rival) and rival <= b }
     }
   }
   // No clash is made up.
@@ -33,6 +48,28 @@ spec fn covers(chains: [List<Record>], version: Version) -> Bool {
   every author, chain in chains { version.count(author) <= chain.size }
 }
 
+// Whether both records are here, and the author of the first had the second.
+pub spec fn had(chains: [List<Record>], later: Id, earlier: Id) -> Bool {
+  filed(chains, earlier) is not none
+    and filed(chains, later) is some(record)
+    and record.seen.has(earlier)
+}
+
+pub spec fn depth(chains: [List<Record>], id: Id) -> Int {
+  if filed(chains, id) is some(record) { record.seen.total() } else { 0 }
+}
+
+pub spec fn ranks_below(chains: [List<Record>], a: Id, b: Id) -> Bool {
+  depth(chains, a) < depth(chains, b) or (depth(chains, a) == depth(chains, b) and a < b)
+}
+
+// Whether this lists each record once, in order of rank.
+pub spec fn is_order(chains: [List<Record>], order: [Id]) -> Bool {
+  (every id: Id { order.has(id) == (filed(chains, id) is not none) }) and every j in 0..order.size {
+    every i in 0..j { ranks_below(chains, order[i], order[j]) }
+  }
+}
+
 // Two records clash if their work conflicts, and neither author had the other's.
 pub spec fn clash(chains: [List<Record>], a: Id, b: Id) -> Bool {
   a != b
@@ -43,7 +80,9 @@ pub spec fn clash(chains: [List<Record>], a: Id, b: Id) -> Bool {
     and (first.work.conflicts_with(second.work) or second.work.conflicts_with(first.work))
 }
 
-pub fn History.new(crew_size: Size) -> History { History { chains: List.filled(crew_size, []) } }
+pub fn History.new(crew_size: Size) -> History {
+  History { chains: List.filled(crew_size, []), depths: List.filled(crew_size, []) }
+}
 
 pub fn History.version(self) -> Version { Version { counts: @chains.map(chain => chain.size) } }
 
@@ -53,17 +92,48 @@ pub fn History.has(self, id: Id) -> Bool {
 
 pub fn History.record(self, id: Id) -> read Record { @chains[id.author][id.index] }
 
-// Whether a record is new, and everything that its author had is already here.
+fn History.depth(self, id: Id) -> Int {
+  claim result == depth(@chains, id)
+
+  @depths[id.author][id.index]
+}
+
+// Whether a record is new, and everything that its author had is already here. It also has to be
+// deeper than all of those, as any record that a node writes is.
 pub fn History.is_ready_for(self, record: Record) -> Bool {
   claim if result {
     record.author < @chains.size and covers(@chains, record.seen)
   }
 
   claim if result { record.id().index == @chains[record.author].size }
+  claim result
+    == (record.author < @chains.size
+      and record.seen.counts.size == @chains.size
+      and covers(@chains, record.seen)
+      and filed(@chains, record.id()) is none
+      and every id: Id {
+        if filed(@chains, id) is not none and record.seen.has(id) {
+          depth(@chains, id) < record.seen.total()
+        }
+      })
 
   if record.author >= @chains.size or record.seen.counts.size != @chains.size { return false }
+  own_depth = record.rank().depth
   for author, chain in @chains {
-    if record.seen.count(author) > chain.size { return false }
+    invariant every id: Id {
+      if id.author < author and record.seen.has(id) { depth(@chains, id) < own_depth }
+    }
+
+    count = record.seen.count(author)
+    if count > chain.size { return false }
+    if count == 0 { continue }
+
+    last = Id { author, index: count - 1 }
+    prove every id: Id {
+      if id.author == author and id.index < last.index { had(@chains, last, id) }
+    }
+
+    if @depth(last) >= own_depth { return false }
   }
 
   not @has(record.id())
@@ -72,10 +142,17 @@ pub fn History.is_ready_for(self, record: Record) -> Bool {
 // Lists the records that are here and not in a version.
 pub fn History.missing_from(self, version: Version) -> List<Id> {
   claim every id: Id { result.has(id) == (@has(id) and not version.has(id)) }
+  claim is_ascending(result)
 
   var missing = List<Id>()
   for author, chain in @chains {
+    invariant is_ascending(missing)
+    invariant every id: Id {
+      missing.has(id) == (@has(id) and not version.has(id) and id.author < author)
+    }
+
     for index in version.count(author)..chain.size {
+      invariant is_ascending(missing)
       invariant every id: Id {
         missing.has(id)
           == (@has(id)
@@ -90,6 +167,12 @@ pub fn History.missing_from(self, version: Version) -> List<Id> {
   missing
 }
 
+spec fn is_ascending(ids: [Id]) -> Bool {
+  every j in 0..ids.size {
+    every i in 0..j { ids[i] < ids[j] }
+  }
+}
+
 pub fn History.add(edit self, take record: Record) {
   require @is_ready_for(record)
   claim every id: Id {
@@ -101,22 +184,38 @@ pub fn History.add(edit self, take record: Record) {
   rivals =
     @missing_from(record.seen).filter(other => record.work.conflicts_with(@record(other).work))
   prove every other: Id {
-    if filed(@chains, other) is some(had) { not had.seen.has(id) }
+    if filed(@chains, other) is some(known) { not known.seen.has(id) }
   }
 
   spec before = @chains
+  @depths[record.author].push(record.rank().depth)
   @chains[record.author].push(record)
   prove every other: Id {
     filed(@chains, other) == if other == id { old record } else { filed(before, other) }
   }
 
   prove every other: Id { rivals.has(other) == clash(@chains, id, other) }
+  prove every a: Id {
+    every b: Id {
+      clash(@chains, a, b)
+        == (clash(before, a, b) or (a == id and rivals.has(b)) or (b == id and rivals.has(a)))
+    }
+  }
+
+  prove every other: Id { other == id or depth(@chains, other) == depth(before, other) }
+  prove every a: Id {
+    every b: Id {
+      if b != id and had(@chains, b, a) { had(before, b, a) }
+    }
+  }
+
   note_clashes(edit @rivals, id, rivals)
 }
 
 fn note_clashes(edit rivals: Map<Id, Id>, id: Id, others: [Id]) {
-  claim every key, _ in old rivals { rivals.has(key) }
-  claim every other in others { rivals.has(id) and rivals.has(other) }
+  claim every key, rival in old rivals { rivals.get(key) is some(kept) and kept <= rival }
+  claim every other in others { rivals.get(id) is some(kept) and kept <= other }
+  claim every other in others { rivals.get(other) is some(kept) and kept <= id }
   claim every key, rival in rivals {
     (old rivals).get(key) == rival
       or (key == id and others.has(rival))
@@ -138,8 +237,62 @@ fn note_rival(edit rivals: Map<Id, Id>, id: Id, rival: Id) {
 // Lists every record after all those that its author had. The order depends only on the records.
 pub fn History.in_order(self) -> List<Id> {
   claim every id: Id { result.has(id) == @has(id) }
+  claim is_order(@chains, result)
 
   var ids = @missing_from(Version { counts: [] })
-  ids.sort_by_int(id => @record(id).rank().depth)
+  ids.sort_by_int(id => @depth(id))
   ids
+}
+
+pub proof fn has_one_order(chains: [List<Record>], a: [Id], b: [Id]) {
+  require is_order(chains, a), is_order(chains, b)
+
+  claim a == b
+
+  same_members_sorted(a, b, (x, y) => ranks_below(chains, x, y))
+}
+
+// The rival that a record is reported with doesn't depend on the order in which records arrived.
+pub proof fn same_records_same_rivals(a: History, b: History) {
+  require a.chains == b.chains
+
+  claim every id: Id { a.rivals.get(id) == b.rivals.get(id) }
+}
+
+pub spec fn is_version_of(chains: [List<Record>], version: Version) -> Bool {
+  version.counts.size == chains.size
+    and every author, chain in chains { version.counts[author] == chain.size }
+}
+
+// Somebody who has every record writes one that's deeper than them all.
+pub proof fn knowing_all_is_deepest(history: History, version: Version, id: Id) {
+  require is_version_of(history.chains, version), history.has(id)
+
+  claim depth(history.chains, id) < version.total()
+
+  if filed(history.chains, id) is some(record) {
+    smaller_sum(record.seen.counts, version.counts, id.author)
+  }
+}
+
+proof fn smaller_sum(a: [Size], b: [Size], at: Int) {
+  require a.size == b.size, every i in 0..a.size { a[i] <= b[i] }
+
+  claim a.sum() <= b.sum()
+  claim if 0 <= at < a.size and a[at] < b[at] { a.sum() < b.sum() }
+
+  if a.size > 0 { smaller_sum(a[..a.size - 1], b[..b.size - 1], at) }
+}
+
+// A history is always ready for its own technician's next record.
+pub proof fn own_work_is_ready(history: History, record: Record) {
+  require record.author < history.chains.size, is_version_of(history.chains, record.seen)
+
+  claim history.is_ready_for(record)
+
+  prove every id: Id {
+    if history.has(id) { depth(history.chains, id) < record.seen.total() }
+  } by {
+    knowing_all_is_deepest(history, record.seen, id)
+  }
 }

@@ -25,3 +25,12 @@ test "three claims on one pair all clash, in whatever order they arrive" {
   expect history.in_order() == [first_of(ann), first_of(bob), first_of(cy)]
   expect history.in_order().map(id => history.rivals[id].author) == [bob, ann, ann]
 }
+
+test "a record isn't taken if it would be merged ahead of one that its author had" {
+  history = history_of([
+    written(cy, [0, 0, 0], :job([connect(0, 2)])),
+    written(bob, [0, 0, 1], :job([connect(2, 4)])),
+  ])
+  expect not history.is_ready_for(written(ann, [0, 1, 0], :job([connect(4, 6)])))
+  expect history.is_ready_for(written(ann, [0, 1, 1], :job([connect(4, 6)])))
+}

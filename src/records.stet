@@ -18,6 +18,8 @@ pub fn Version.count(self, author: Author) -> Size { @counts.get(author) else 0 
 
 pub fn Version.has(self, id: Id) -> Bool { id.index < @count(id.author) }
 
+pub spec fn Version.total(self) -> Int { @counts.sum() }
+
 // What somebody found at a terminal: where the wire on each side leads, or none for a bare side.
 pub data Observation { terminal: Terminal, from: Terminal?, to: Terminal? }
   where from != terminal and to != terminal
@@ -36,7 +38,11 @@ pub data Rank { depth: Int, id: Id }
 
 pub Rank is Ordered
 
-pub fn Record.rank(self) -> Rank { Rank { depth: @seen.counts.sum(), id: @id() } }
+pub fn Record.rank(self) -> Rank {
+  claim result.depth == @seen.total() and result.id == @id()
+
+  Rank { depth: @seen.counts.sum(), id: @id() }
+}
 
 pub fn Observation.incoming(self) -> Connection? { Connection { from: try @from, to: @terminal } }
 
