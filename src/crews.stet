@@ -3,6 +3,7 @@
 import random { Rng }
 import ./history { History }
 import ./journals { Journal, PowerCut }
+import ./merging
 import ./network { Network, Packet, Percent, happens }
 import ./nodes { Node }
 import ./records { Author, Id, Work }
@@ -25,6 +26,7 @@ pub type Crew {
   pub readonly network: Network,
   pub readonly crashes: Int = 0,
 }
+  claim every device in @devices { identical(device.node.start, @start) }
 
 pub fn Crew.new(size: Size, take wiring: Wiring, conditions: Conditions) -> Crew {
   start = Frozen.of(wiring)
@@ -47,7 +49,11 @@ pub fn Crew.everybody(self) -> List<Author> { List.filled_by(@devices.size, auth
 
 pub fn Crew.history(self, author: Author) -> read History { @devices[author].node.history }
 
-pub fn Crew.view(edit self, author: Author) -> Frozen<View> { @devices[author].node.view() }
+pub fn Crew.view(edit self, author: Author) -> Frozen<View> {
+  claim merging.is_merge(result.value, @start.value, @history(author))
+
+  @devices[author].node.view()
+}
 
 pub fn Crew.write(edit self, author: Author, work: Work) -> Id {
   edit device = @devices[author]

@@ -84,7 +84,11 @@ pub fn History.new(crew_size: Size) -> History {
   History { chains: List.filled(crew_size, []), depths: List.filled(crew_size, []) }
 }
 
-pub fn History.version(self) -> Version { Version { counts: @chains.map(chain => chain.size) } }
+pub fn History.version(self) -> Version {
+  claim is_version_of(@chains, result)
+
+  Version { counts: @chains.map(chain => chain.size) }
+}
 
 pub fn History.has(self, id: Id) -> Bool {
   id.author < @chains.size and id.index < @chains[id.author].size

@@ -5,6 +5,7 @@
 // message is acknowledged or retried, since the next round makes up for whatever was lost.
 import ./history { History }
 import ./journals { Journal }
+import ./merging { is_merge }
 import ./records { Author, Id, Record, Version, Work }
 import ./views { Reason, View }
 import ./wiring { Wiring }
@@ -17,12 +18,14 @@ pub data Refusal { reason: Reason }
 pub type Node {
   pub readonly history: History,
   author: Author,
-  start: Frozen<Wiring>,
+  pub readonly start: Frozen<Wiring>,
   // Records that arrived ahead of something that their author had.
   early: Map<Id, Record> = Map(),
   // The merged history, or none if it has to be merged again.
   merged: Frozen<View>? = none,
 }
+  // What's kept is never stale, even if it was extended and not merged afresh.
+  claim if @merged is some(view) { is_merge(view.value, @start.value, @history) }
 
 pub fn Node.recover(
   author: Author,
@@ -36,7 +39,9 @@ pub fn Node.recover(
 }
 
 pub fn Node.view(edit self) -> Frozen<View> {
-  view = @merged else Frozen.of(views.merge(@start.value, @history))
+  claim is_merge(result.value, @start.value, @history) and identical(@history, old @history)
+
+  view = @merged else Frozen.of(merging.merge(@start.value, @history))
   @merged = view
   view
 }
@@ -95,9 +100,13 @@ fn Node.next_ready(self) -> Id? {
 
 fn Node.adopt(edit self, take record: Record) {
   // A record that knows of all the others clashes with none, and comes last in the merge.
+  spec before = self
   if record.seen != @history.version() { @merged = none }
   if edit @merged is some(merged) { merged.edit_value(view => view.add(record, none)) }
 
   // allow(slow-guard): it looks at one count for each technician.
   @history.add(record)
+  proof if before.merged is some(view) and @merged is not none {
+    merging.merge_extends(@start.value, before.history, @history, view.value, old record)
+  }
 }

@@ -1,5 +1,6 @@
 import ./records { Record }
 import ./samples { ann, bob, connect, cy, disconnect, found, history_of, written }
+import ./merging
 
 fn district() -> District {
   District { plant: samples.district(), technicians: ["ann", "bob", "cy"] }
@@ -7,7 +8,7 @@ fn district() -> District {
 
 fn report_on(records: [Record]) -> Text {
   history = history_of(records)
-  district().report(history, views.merge(district().plant.wiring, history))
+  district().report(history, merging.merge(district().plant.wiring, history))
 }
 
 test "a report says which lines each record puts in doubt" {

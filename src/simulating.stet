@@ -4,12 +4,12 @@ import cli
 import random { Rng }
 import ./copper { Copper }
 import ./crews { Conditions, Crew }
+import ./merging
 import ./network { Percent, happens }
 import ./planning { LineCount, Town }
 import ./records { Author, Id, Work }
 import ./reports { District }
 import ./tracing
-import ./views
 
 pub type CrewSize = u16 where it >= 1, "has to be at least 1"
 
@@ -140,7 +140,7 @@ fn Day.review(edit self, title: Str) -> Bool {
 }
 
 fn Day.find_fault(edit self) -> Text? {
-  merged = views.merge(@district.plant.wiring, @crew.history(foreman))
+  merged = merging.merge(@district.plant.wiring, @crew.history(foreman))
   for author, name in @district.technicians {
     for id, work in @confirmed {
       history = @crew.history(author)

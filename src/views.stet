@@ -1,6 +1,5 @@
-// Merges a history into what a technician sees: the accepted wiring, the records that were set
-// aside, and the sides that those leave in doubt.
-import ./history { History, clash }
+// What a technician sees, and how each record changes it: the accepted wiring, the records that
+// were set aside, and the sides that those leave in doubt.
 import ./records { Finding, Id, Observation, Rank, Record, Version, Work }
 import ./wiring { Side, Step, Terminal, Wiring }
 
@@ -19,25 +18,7 @@ pub type View {
 
 type Causes = List<Rank> where it.size > 0
 
-pub fn merge(start: Wiring, history: History) -> View {
-  claim every a: Id {
-    every b: Id {
-      if clash(history.chains, a, b) { result.set_aside.has(a) }
-    }
-  }
-
-  var view = View { wiring: start }
-  order = history.in_order()
-  for at, id in order {
-    invariant every done in order[..at] {
-      if history.rivals.has(done) { view.set_aside.has(done) }
-    }
-
-    view.add(history.record(id), history.rivals.get(id))
-  }
-
-  view
-}
+pub fn View.new(take wiring: Wiring) -> View { View { wiring } }
 
 pub fn View.is_disputed(self, terminal: Terminal) -> Bool {
   claim result == any facing: wiring.Facing { @doubts.has(Side { terminal, facing }) }

@@ -1,5 +1,6 @@
 // Terminals 0 and 1 are at the exchange, 2 to 5 are pairs, and 6 and 7 are houses.
 import ./samples { ann, bob, connect, cy, disconnect, first_of, found, history_of, wired, written }
+import ./merging
 
 fn start() -> Wiring {
   wired([connect(0, 2), connect(2, 6), connect(1, 3), connect(3, 7)])
@@ -9,7 +10,7 @@ fn move(line: Terminal, from: Terminal, to: Terminal, house: Terminal) -> Work {
   :job([disconnect(line, from), disconnect(from, house), connect(line, to), connect(to, house)])
 }
 
-fn merged(records: [Record]) -> View { merge(start(), history_of(records)) }
+fn merged(records: [Record]) -> View { merging.merge(start(), history_of(records)) }
 
 fn View.disputed(self) -> List<Int> {
   [0, 1, 2, 3, 4, 5, 6, 7].filter(terminal => @is_disputed(terminal))
