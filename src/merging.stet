@@ -1,26 +1,20 @@
 // Merges a whole history into a view, and states the rules that every such view keeps.
-part convergence
+part convergence, disputes
 
-import ./history as histories { History, clash, filed, is_order, is_version_of, ranks_below }
+import ./history as histories { History, clash, filed, had, is_order, is_version_of, ranks_below }
+import ./plant { Plant }
 import ./records { Id, Record }
-import ./views { View }
-import ./wiring { Wiring }
+import ./tracing
+import ./views { View, displaces }
+import ./wiring { Side, Terminal, Wiring }
 
 pub fn merge(start: Wiring, history: History) -> View {
   claim is_merge(result, start, history)
-  claim every a: Id {
-    every b: Id {
-      if clash(history.chains, a, b) { result.set_aside.has(a) }
-    }
-  }
 
   var view = View.new(start)
   order = history.in_order()
   for at, id in order {
-    invariant replay(start, history, order[..at]) is some(so_far) and identical(so_far, view)
-    invariant every done in order[..at] {
-      if history.rivals.has(done) { view.set_aside.has(done) }
-    }
+    invariant replays_to(view, start, history, order[..at])
 
     view.add(history.record(id), history.rivals.get(id))
   }
@@ -53,4 +47,205 @@ pub fn added(view: View, record: Record, rival: Id?) -> View? {
   var next = view
   next.add(record, rival)
   next
+}
+
+pub spec fn touches(history: History, id: Id, side: Side) -> Bool {
+  filed(history.chains, id) is some(record) and record.work.touches(side)
+}
+
+pub spec fn names(history: History, id: Id, terminal: Terminal) -> Bool {
+  touches(history, id, Side { terminal, facing: :exchange })
+    or touches(history, id, Side { terminal, facing: :house })
+}
+
+pub spec fn is_job(history: History, id: Id) -> Bool {
+  filed(history.chains, id) is some(record) and record.work is :job(_)
+}
+
+// Whether `ruling` is an accepted observation of the side, by somebody who had the record `id`.
+pub spec fn rules_on(view: View, history: History, ruling: Id, id: Id, side: Side) -> Bool {
+  had(history.chains, ruling, id)
+    and not is_job(history, ruling)
+    and touches(history, ruling, side)
+    and not view.set_aside.has(ruling)
+}
+
+// Two records that clash are both set aside.
+pub proof fn clashes_are_set_aside(view: View, start: Wiring, history: History, a: Id, b: Id) {
+  require is_merge(view, start, history), clash(history.chains, a, b)
+
+  claim view.set_aside.has(a) and view.set_aside.has(b)
+
+  prove clash(history.chains, b, a)
+  prove every order: Order {
+    if is_order(history.chains, order.ids) and replays_to(view, start, history, order.ids) {
+      view.set_aside.has(a) and view.set_aside.has(b)
+    }
+  } by {
+    rivals_are_set_aside(view, start, history, order.ids)
+  }
+}
+
+// A set-aside record leaves each of its sides in doubt until a later ruling on it, and no longer.
+// It leaves no other side in doubt.
+pub proof fn in_doubt_until_ruled_on(
+  view: View,
+  start: Wiring,
+  history: History,
+  id: Id,
+  side: Side,
+) {
+  require is_merge(view, start, history), view.set_aside.has(id)
+
+  claim view.blames(side, id)
+    == (touches(history, id, side)
+      and not any ruling: Id { rules_on(view, history, ruling, id, side) })
+
+  prove every order: Order {
+    if is_order(history.chains, order.ids) and replays_to(view, start, history, order.ids) {
+      view.blames(side, id)
+        == (touches(history, id, side)
+          and not any ruling: Id { rules_on(view, history, ruling, id, side) })
+    }
+  } by {
+    doubt_so_far(view, start, history, order.ids, order.ids.size, id, side)
+  }
+}
+
+// A job is set aside if its author had a set-aside record that names one of its terminals, unless
+// they also had a ruling on each side which that record touched there.
+pub proof fn dependents_are_set_aside(
+  view: View,
+  start: Wiring,
+  history: History,
+  id: Id,
+  side: Side,
+  job: Id,
+) {
+  require is_merge(view, start, history), view.set_aside.has(id), touches(history, id, side)
+  require is_job(history, job), had(history.chains, job, id), names(history, job, side.terminal)
+
+  claim view.set_aside.has(job) or any ruling: Id {
+    rules_on(view, history, ruling, id, side) and had(history.chains, job, ruling)
+  }
+
+  prove every order: Order {
+    if is_order(history.chains, order.ids)
+        and replays_to(view, start, history, order.ids)
+        and not view.set_aside.has(job) {
+      any ruling: Id {
+        rules_on(view, history, ruling, id, side) and had(history.chains, job, ruling)
+      }
+    }
+  } by {
+    accepted_job_had_a_ruling(view, start, history, order.ids, id, side, job)
+  }
+}
+
+// Nothing is set aside or doubted without cause. `before` is the merge of the records that come
+// ahead of the one at `at`.
+pub proof fn nothing_is_made_up(
+  view: View,
+  start: Wiring,
+  history: History,
+  order: [Id],
+  at: Int,
+  before: View,
+  record: Record,
+) {
+  require is_order(history.chains, order), replays_to(view, start, history, order)
+  require 0 <= at < order.size, replays_to(before, start, history, order[..at])
+  require filed(history.chains, order[at]) == record
+
+  // A record is set aside exactly if it clashes, or is a job that there was no room for.
+  claim view.set_aside.has(order[at])
+    == ((any rival: Id { clash(history.chains, order[at], rival) })
+      or (record.work is :job(steps) and not before.has_room_for(steps)))
+
+  // The reason that's given is true.
+  claim if view.set_aside.get(order[at]) is some(reason) {
+    if reason is :clashes_with(rival) {
+      clash(history.chains, order[at], rival)
+    } else {
+      record.work is :job(steps) and before.bears_out(reason, steps)
+    }
+  }
+
+  // An accepted record is only blamed for the far end of a wire that it found missing.
+  claim every side: Side {
+    if view.blames(side, order[at]) and not view.set_aside.has(order[at]) {
+      record.work is :observation(observation) and displaces(observation, before.wiring, side)
+    }
+  }
+
+  unmerged_leaves_no_mark(before, start, history, order[..at], order[at])
+  verdict_stands(view, start, history, order, order.size, at)
+}
+
+// Every record that a view sets aside or blames is in the history.
+pub proof fn only_records_are_blamed(
+  view: View,
+  start: Wiring,
+  history: History,
+  id: Id,
+  side: Side,
+) {
+  require is_merge(view, start, history), not history.has(id)
+
+  claim not view.set_aside.has(id) and not view.blames(side, id)
+
+  prove every order: Order {
+    if is_order(history.chains, order.ids) and replays_to(view, start, history, order.ids) {
+      not view.set_aside.has(id) and not view.blames(side, id)
+    }
+  } by {
+    unmerged_leaves_no_mark(view, start, history, order.ids, id)
+  }
+}
+
+// The harm that all this is to prevent. If two technicians used one terminal, each unaware of the
+// other, nobody is told to trust it until somebody who had both jobs has looked.
+pub proof fn claimed_twice_is_not_trusted(
+  view: View,
+  plant: Plant,
+  history: History,
+  a: Id,
+  b: Id,
+  terminal: Terminal,
+) {
+  require is_merge(view, plant.wiring, history), terminal < plant.roles.size
+  require is_job(history, a), names(history, a, terminal)
+  require is_job(history, b), names(history, b, terminal)
+  require a != b, not had(history.chains, a, b), not had(history.chains, b, a)
+  require not any look: Id {
+    not is_job(history, look)
+      and names(history, look, terminal)
+      and had(history.chains, look, a)
+      and had(history.chains, look, b)
+  }
+
+  claim not tracing.spares(plant, view).has(terminal)
+  claim tracing.to_inspect(plant, view).has(terminal)
+  claim every line in tracing.lines(plant, view) {
+    if line.route.has(terminal) { line.is_uncertain }
+  }
+
+  sharing_a_terminal(history, a, b, terminal)
+  clashes_are_set_aside(view, plant.wiring, history, a, b)
+  (earlier, later) = if ranks_below(history.chains, a, b) { (a, b) } else { (b, a) }
+  prove every side: Side {
+    if side.terminal == terminal and touches(history, later, side) { view.blames(side, later) }
+  } by {
+    // A ruling on the later job would clash with the earlier one.
+    prove every look: Id { not rules_on(view, history, look, later, side) } by {
+      if rules_on(view, history, look, later, side) {
+        sharing_a_terminal(history, earlier, look, terminal)
+        clashes_are_set_aside(view, plant.wiring, history, earlier, look)
+      }
+    }
+
+    in_doubt_until_ruled_on(view, plant.wiring, history, later, side)
+  }
+
+  prove view.is_disputed(terminal)
 }

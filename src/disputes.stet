@@ -1,0 +1,153 @@
+// The inductions behind merging's rules about disputes. In each, `view` is the merge of the first
+// `count` records of `order`, or of them all if there's no count.
+part of merging
+
+proof fn unmerged_leaves_no_mark(view: View, start: Wiring, history: History, order: [Id], id: Id) {
+  require replays_to(view, start, history, order), not order.has(id)
+
+  claim not view.set_aside.has(id) and every side: Side { not view.blames(side, id) }
+
+  if order.size > 0 and replay(start, history, order[..order.size - 1]) is some(before) {
+    unmerged_leaves_no_mark(before, start, history, order[..order.size - 1], id)
+  }
+}
+
+// Later records never change whether or why one was set aside, or add to what it's blamed for.
+proof fn verdict_stands(
+  view: View,
+  start: Wiring,
+  history: History,
+  order: [Id],
+  count: Int,
+  at: Int,
+) {
+  require is_order(history.chains, order), 0 <= at < count <= order.size
+  require replays_to(view, start, history, order[..count])
+
+  claim replay(start, history, order[..at + 1]) is some(then)
+    and view.set_aside.get(order[at]) == then.set_aside.get(order[at])
+    and every side: Side {
+      if view.blames(side, order[at]) { then.blames(side, order[at]) }
+    }
+
+  if count > at + 1 and replay(start, history, order[..count - 1]) is some(before) {
+    verdict_stands(before, start, history, order, count - 1, at)
+  }
+}
+
+proof fn verdicts_stand(
+  view: View,
+  start: Wiring,
+  history: History,
+  order: [Id],
+  count: Int,
+  last: View,
+) {
+  require is_order(history.chains, order), 0 <= count <= order.size
+  require replays_to(view, start, history, order[..count]), replays_to(last, start, history, order)
+
+  claim every id in order[..count] { view.set_aside.has(id) == last.set_aside.has(id) }
+
+  prove every at in 0..count {
+    view.set_aside.has(order[at]) == last.set_aside.has(order[at])
+  } by {
+    verdict_stands(view, start, history, order, count, at)
+    verdict_stands(last, start, history, order, order.size, at)
+  }
+}
+
+proof fn rivals_are_set_aside(view: View, start: Wiring, history: History, order: [Id]) {
+  require replays_to(view, start, history, order)
+
+  claim every id in order {
+    if history.rivals.has(id) { view.set_aside.has(id) }
+  }
+
+  if order.size > 0 and replay(start, history, order[..order.size - 1]) is some(before) {
+    rivals_are_set_aside(before, start, history, order[..order.size - 1])
+  }
+}
+
+proof fn doubt_so_far(
+  view: View,
+  start: Wiring,
+  history: History,
+  order: [Id],
+  count: Int,
+  id: Id,
+  side: Side,
+) {
+  require is_order(history.chains, order), 0 <= count <= order.size
+  require replays_to(view, start, history, order[..count]), view.set_aside.has(id)
+
+  claim view.blames(side, id)
+    == (touches(history, id, side)
+      and not any ruling in order[..count] { rules_on(view, history, ruling, id, side) })
+
+  if count > 0 and replay(start, history, order[..count - 1]) is some(before) {
+    if order[count - 1] == id {
+      unmerged_leaves_no_mark(before, start, history, order[..count - 1], id)
+      prove every ruling in order[..count] { not had(history.chains, ruling, id) }
+    } else {
+      doubt_so_far(before, start, history, order, count - 1, id, side)
+      prove every ruling in order[..count - 1] {
+        rules_on(view, history, ruling, id, side) == rules_on(before, history, ruling, id, side)
+      }
+
+      prove view.blames(side, id)
+        == (before.blames(side, id) and not rules_on(view, history, order[count - 1], id, side))
+    }
+  }
+}
+
+proof fn accepted_job_had_a_ruling(
+  view: View,
+  start: Wiring,
+  history: History,
+  order: [Id],
+  id: Id,
+  side: Side,
+  job: Id,
+) {
+  require is_order(history.chains, order), replays_to(view, start, history, order)
+  require view.set_aside.has(id), touches(history, id, side), not view.set_aside.has(job)
+  require is_job(history, job), had(history.chains, job, id), names(history, job, side.terminal)
+
+  claim any ruling: Id {
+    rules_on(view, history, ruling, id, side) and had(history.chains, job, ruling)
+  }
+
+  prove order.has(job) and order.has(id)
+
+  if order.find(job) is some(at) {
+    verdict_stands(view, start, history, order, order.size, at)
+    if replay(start, history, order[..at]) is some(before) {
+      // The doubt was gone when the job's turn came, so a ruling came ahead of it.
+      prove order[..at].has(id)
+      verdicts_stand(before, start, history, order, at, view)
+      prove not before.blames(side, id)
+      doubt_so_far(before, start, history, order, at, id, side)
+
+      // If the job's author hadn't had that ruling, the two would clash.
+      prove not history.rivals.has(job)
+      prove every ruling in order[..at] {
+        if rules_on(before, history, ruling, id, side) {
+          rules_on(view, history, ruling, id, side) and had(history.chains, job, ruling)
+        }
+      } by {
+        sharing_a_terminal(history, job, ruling, side.terminal)
+      }
+    }
+  }
+}
+
+proof fn sharing_a_terminal(history: History, job: Id, other: Id, terminal: Terminal) {
+  require is_job(history, job),
+    names(history, job, terminal),
+    names(history, other, terminal),
+    job != other
+
+  claim had(history.chains, job, other)
+    or had(history.chains, other, job)
+    or (clash(history.chains, job, other) and clash(history.chains, other, job))
+}
