@@ -10,9 +10,17 @@ pub type Journal { contents: List<u8> = [], synced_bytes: Size = 0, is_failing: 
 
 pub fn Journal.new() -> Journal { Journal {} }
 
-pub fn Journal.append(edit self, record: Record) { @contents.append(bytes.encode(record)) }
+pub fn Journal.append(edit self, record: Record) {
+  claim (old @contents).is_prefix_of(@contents) and @synced_bytes == old @synced_bytes
+  claim bytes.spells(@contents[old @contents.size..], record)
+
+  @contents.append(bytes.encode(record))
+}
 
 pub fn Journal.sync(edit self) {
+  claim @contents == old @contents
+  claim @synced_bytes == if succeeds { @contents.size } else { old @synced_bytes }
+
   if @is_failing { fail PowerCut {} }
   @synced_bytes = @contents.size
 }
@@ -37,6 +45,7 @@ pub fn Journal.start_failing(edit self) { @is_failing = true }
 
 pub fn Journal.cut_power(edit self, surviving_bytes: Size) {
   require surviving_bytes <= @unsynced_bytes()
+  claim (old @contents)[..old @synced_bytes].is_prefix_of(@contents[..@synced_bytes])
 
   @contents.truncate(@synced_bytes + surviving_bytes)
   @synced_bytes = @contents.size

@@ -3,7 +3,7 @@
 //
 // Nodes sync by gossip: one says which records it has, and its peer sends each of the others. No
 // message is acknowledged or retried, since the next round makes up for whatever was lost.
-import ./history { History }
+import ./history { History, filed, is_version_of }
 import ./journals { Journal }
 import ./merging { is_merge }
 import ./records { Author, Id, Record, Version, Work }
@@ -26,6 +26,12 @@ pub type Node {
 }
   // What's kept is never stale, even if it was extended and not merged afresh.
   claim if @merged is some(view) { is_merge(view.value, @start.value, @history) }
+  // A running node never drops a record, or changes one.
+  claim every method {
+    every id: Id {
+      if filed(old @history.chains, id) is some(record) { filed(@history.chains, id) == record }
+    }
+  }
 
 pub fn Node.recover(
   author: Author,
@@ -51,6 +57,22 @@ pub fn Node.write(edit self, work: Work, edit journal: Journal) -> Id {
   // If a peer heard of a record that a crash then lost, its id would be used again for another.
   claim before Node.adopt(_, _) { Journal.sync returned _ }
   claim if succeeds { Journal.append called and Journal.sync returned _ }
+
+  // What's synced is that very record.
+  claim before Node.adopt(_, adopted) {
+    Journal.append(record: adopted) called
+      and after Journal.append(_, _) returned _ { Journal.sync returned _ }
+  }
+
+  claim if succeeds {
+    result.author == @author
+      and not (old @history).has(result)
+      and filed(@history.chains, result) is some(record)
+      and record.work == work
+      and is_version_of(old @history.chains, record.seen)
+  } else {
+    identical(@history, old @history)
+  }
 
   if work is :job(steps) and @view().objection(steps) is some(reason) { fail Refusal { reason } }
 

@@ -44,6 +44,10 @@ pub fn lines(plant: Plant, view: View) -> List<Line> {
   }
 
   claim every line in result {
+    plant.roles.get(line.route[0]) == :exchange and line.is_traced_from(line.route[0], view)
+  }
+
+  claim every line in result {
     line.is_uncertain == any terminal in line.route { view.is_disputed(terminal) }
   }
 
