@@ -11,6 +11,7 @@ import ./samples { connect, disconnect, district, found }
 import ./views { View }
 import ./wiring { Side, Step, Terminal }
 import ./tracing
+import ./reports
 
 // A job that fits the view, made of connections between any terminals that a line could join.
 fn any_job(view: View, edit rng: random.Rng) -> List<Step> {
@@ -236,6 +237,30 @@ test "a record puts in doubt just the lines that pass through a terminal which i
   }
 
   expect tracing.lines_in_doubt(view, lines) == expected
+}
+
+test "the printed report never calls a disputed terminal spare, or its line certain" (seed: Int) {
+  var day = any_day(seed, each(Habits.all))
+  view = day.crew.view(0).value
+  plant = district()
+  named = reports.District { plant, technicians: ["ann", "bob", "cy"] }
+  report = named.report(day.crew.history(0), view)
+  rows = report.lines()[1..4].map(row => row.words().list())
+  (_, some(lists)) = report.cut_text("Inspect:") else panic("a report says what to inspect")
+  (inspect, some(spare)) = lists.cut_text("Spare:") else panic("a report lists the spares")
+
+  for row in rows {
+    expect (row[0] == "uncertain") == row.any(stop => stop.ends_with("?"))
+  }
+
+  for terminal in plant.terminals() {
+    name = plant.name(terminal)
+    is_disputed = view.is_disputed(terminal)
+    expect inspect.contains(name) == is_disputed
+    if is_disputed {
+      expect not spare.contains(name) and not rows.any(row => row.has(name))
+    }
+  }
 }
 
 test "careless days get as far as a displaced wire, and observers who disagree" {
