@@ -104,22 +104,18 @@ fn History.depth(self, id: Id) -> Int {
 
 // Whether a record is new, and everything that its author had is already here. It also has to be
 // deeper than all of those, as any record that a node writes is.
-pub fn History.is_ready_for(self, record: Record) -> Bool {
-  claim if result {
-    record.author < @chains.size and covers(@chains, record.seen)
-  }
+pub spec fn History.can_take(self, record: Record) -> Bool {
+  record.author < @chains.size
+    and record.id().index == @chains[record.author].size
+    and record.seen.counts.size == @chains.size
+    and covers(@chains, record.seen)
+    and every id: Id {
+      if @has(id) and record.seen.has(id) { depth(@chains, id) < record.seen.total() }
+    }
+}
 
-  claim if result { record.id().index == @chains[record.author].size }
-  claim result
-    == (record.author < @chains.size
-      and record.seen.counts.size == @chains.size
-      and covers(@chains, record.seen)
-      and filed(@chains, record.id()) is none
-      and every id: Id {
-        if filed(@chains, id) is not none and record.seen.has(id) {
-          depth(@chains, id) < record.seen.total()
-        }
-      })
+pub fn History.is_ready_for(self, record: Record) -> Bool {
+  claim result == @can_take(record)
 
   if record.author >= @chains.size or record.seen.counts.size != @chains.size { return false }
   own_depth = record.rank().depth
@@ -178,7 +174,8 @@ spec fn is_ascending(ids: [Id]) -> Bool {
 }
 
 pub fn History.add(edit self, take record: Record) {
-  require @is_ready_for(record)
+  proved require @can_take(record)
+  claim @chains.size == old @chains.size
   claim every id: Id {
     filed(@chains, id) == if id == (old record).id() { old record } else { filed(old @chains, id) }
   }
@@ -292,7 +289,7 @@ proof fn smaller_sum(a: [Size], b: [Size], at: Int) {
 pub proof fn own_work_is_ready(history: History, record: Record) {
   require record.author < history.chains.size, is_version_of(history.chains, record.seen)
 
-  claim history.is_ready_for(record)
+  claim history.can_take(record)
 
   prove every id: Id {
     if history.has(id) { depth(history.chains, id) < record.seen.total() }

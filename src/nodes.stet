@@ -24,6 +24,7 @@ pub type Node {
   // The merged history, or none if it has to be merged again.
   merged: Frozen<View>? = none,
 }
+  claim @author < @history.chains.size
   // What's kept is never stale, even if it was extended and not merged afresh.
   claim if @merged is some(view) { is_merge(view.value, @start.value, @history) }
   // A running node never drops a record, or changes one.
@@ -39,6 +40,8 @@ pub fn Node.recover(
   start: Frozen<Wiring>,
   edit journal: Journal,
 ) -> Node {
+  require author < crew_size
+
   var node = Node { history: History.new(crew_size), author, start }
   for record in take journal.recover() { node.take_in(record) }
   node
@@ -80,6 +83,7 @@ pub fn Node.write(edit self, work: Work, edit journal: Journal) -> Id {
   id = record.id()
   journal.append(record)
   journal.sync()
+  proof history.own_work_is_ready(@history, record)
   @adopt(record)
   id
 }
@@ -121,12 +125,13 @@ fn Node.next_ready(self) -> Id? {
 }
 
 fn Node.adopt(edit self, take record: Record) {
+  proved require @history.can_take(record)
+
   // A record that knows of all the others clashes with none, and comes last in the merge.
   spec before = self
   if record.seen != @history.version() { @merged = none }
   if edit @merged is some(merged) { merged.edit_value(view => view.add(record, none)) }
 
-  // allow(slow-guard): it looks at one count for each technician.
   @history.add(record)
   proof if before.merged is some(view) and @merged is not none {
     merging.merge_extends(@start.value, before.history, @history, view.value, old record)
