@@ -8,6 +8,8 @@
   number to another's house, and two jobs that say the same thing.
 - **What makes an observation "later"?** Here, that its author's device already had the record.
   No clock is trusted. So a job that turns up after an inspection reopens the dispute.
+- **Does an observation settle a set-aside one that it agrees with, but hadn't heard of?** Not here,
+  since it isn't "later". That can cost a second visit to a side that two people saw alike.
 - **Does a ruling bring a job back?** Not here. It settles the sides that were seen, and a job that
   was set aside stays so. One look at one pair doesn't show that the rest of a swap was done.
 
@@ -30,15 +32,17 @@
   same technician's other jobs are unaffected.
 - A set-aside record disputes every terminal that it names, and not just the one that was claimed
   twice. A terminal stays disputed while either of its sides is in doubt.
-- An observation settles both sides of its terminal, and the side at the far end of each wire. It
-  doesn't settle a set-aside observation that its author hadn't heard of, even if the two agree.
+- An observation settles both sides of its terminal, and the side at the far end of each wire.
+  They only stay in doubt for set-aside records that its author didn't have.
 - A dependent job is reported with the first disputed terminal that it names, and the last record
   in the merge that put that terminal in doubt. `because of` lists records in the merge's order.
 - An observation clashes with a job that names any of the same terminals, when neither author knew
   of the other's record. Two such observations clash only if they disagree about a side. An
   observation that clashes is set aside, as a job is.
 - An observation needs no dispute. If it contradicts an accepted connection, it wins, and the other
-  end of that connection becomes disputed.
+  end of that connection becomes disputed. A concurrent job that names that far terminal is set
+  aside if it's merged afterward.
+- Records are merged in order of how many their authors had, and then as the technicians are listed.
 - A record that clashes with several is reported with just one: the earliest by the technician who
   was listed first.
 - A line that stops short of a house is `(open)`, and can still be certain. Pairs may be joined in a

@@ -43,36 +43,73 @@ a comment. The first three rows have to come before the others.
 | `show WHO` | prints what that technician sees |
 
 ## What's proved
+Each proof is about the calls that return. None says that the program can't panic or run forever.
+
+As one record is merged:
 - Each side of a terminal has at most one accepted connection (src/wiring.stet).
-- As a job is merged, either all of its steps are taken, or no connection changes and every terminal
-  that it names becomes disputed. It's accepted exactly when it clashes with nothing, uses no
-  disputed terminal and fits the wiring (src/views.stet).
-- Two jobs that name one terminal, when neither author had the other's, are both set aside. A node
-  finds every clash among its records, and makes none up (src/records.stet, src/history.stet).
-- Only an accepted observation lifts a doubt, and only from the sides that it reports on. Those sides
-  then hold what it found (src/views.stet).
+- Either all of a job's steps are taken and no doubt comes or goes, or no connection changes and
+  just the terminals that it names are put in dispute. It's accepted exactly when it clashes with
+  nothing, uses no disputed terminal and fits the wiring (src/views.stet).
+- The sides that an accepted observation reports on hold what it found. They only stay in doubt for
+  set-aside records that its author didn't have. The far end of a wire that it displaces becomes
+  bare and disputed, and every other side is as it was. Nothing else lifts a doubt (src/views.stet).
+
+Of the whole merge (src/merging.stet):
+- A node finds every clash among its records, and makes none up. It takes and merges each record
+  after all that its author had (src/history.stet).
+- Records that clash are both set aside. Each side of a set-aside job or observation stays in doubt
+  until it's reported on by an accepted observation whose author had that record.
+- A job whose author had a set-aside record, and that names one of its terminals, is set aside too,
+  unless its author also had such a ruling on each side which that record touched there.
+- A record is only set aside if it clashes, or is a job that uses a disputed terminal or doesn't fit
+  when its turn comes. The reason that's given is true. Every doubt comes from a set-aside record's
+  own sides, or from a displaced wire.
+- If two jobs name one terminal, and neither author had the other's, it isn't spare, it's listed for
+  inspection and its lines are uncertain, at least until somebody who had both has looked.
+- Nodes with the same records have the same view (src/convergence.stet).
+- All of that holds of every view that a node gives, including one that it made by extending its
+  last merge (src/nodes.stet, src/crews.stet).
+
+Around the merge:
 - Every line is traced along accepted connections until they end, and is uncertain exactly when it
   passes through a disputed terminal. A pair is spare exactly when it's bare and undisputed. Every
   disputed terminal is listed for inspection (src/tracing.stet).
-- A node confirms its own work, or adds it to what it tells others, only after its journal has
-  synced (src/nodes.stet).
+- A node confirms its own work, or adds it to what it tells others, only after it has appended that
+  record to its journal and then synced. A running node never drops or changes a record in its
+  history (src/nodes.stet). A power cut keeps the bytes that were synced (src/journals.stet).
+
+## What's checked on every call
+- A record only joins a history if its author had more records than the author of each one that it
+  knows of. The proof of the merge's order rests on that. A node's own work is proved to pass there.
+  That it passes at other nodes is only tested.
+- A record that a view has set aside isn't added to it again.
+- A trace starts at a terminal that no wire leads to.
 
 ## What's only tested
 src/merging.tests tries these on generated days, and `simulate` checks the first three on every run:
-- Nodes with the same records see the same thing. That includes a node's shortcut of extending its
-  last merge, which the proof about clashes doesn't cover.
-- No confirmed work is lost to a crash, a torn write or the network.
-- After a full sync, certain lines and spare pairs match the real wires, if all work was recorded.
-- Records are merged after all that their authors had. So jobs built on a set-aside job are set
-  aside too, and only a later observation is a ruling.
-- Inspecting the terminals settles every dispute.
+- A sync ends, and leaves its members with the same records.
+- No confirmed work is lost to a crash, a torn write or the network. The proofs stop short of
+  reading a journal back.
+- After a full sync, certain lines and spare pairs match the real wires, if all work was recorded
+  and every observation was right.
+- Inspecting the terminals settles every dispute, even after mistaken observations and unrecorded
+  work.
+- After each visit, every device shows what a plain model of the rules does (src/model.tests). It's
+  this, and not a proof, that checks that a dispute's causes are in order, and that a dependent job
+  is reported with the latest.
+- Each record is said to put the right lines in doubt, and the printed report agrees with the view
+  about what's disputed.
 
-Reading scripts, wording reports, saying which record put which line in doubt, and that a trace or
-a sync ends are tested by examples. That a record only joins a history after all that its author had
-is checked on every call.
+Reading scripts and the rest of a report's wording are tested by examples. That a trace ends is only
+tested too.
 
 ## Size
 Everything is in memory. A script of 100,000 jobs by one technician takes about 2 s and 270 MB. Time
 grows with the square of the work that's done concurrently: two technicians with 10,000 unsynced
 jobs each take 6 s. It also grows with the square of a simulated day: 5,000 visits by 8 technicians
 to 1,000 lines take 18 s.
+
+A script with many syncs also takes time in the square of its length. A node merges everything again
+after it hears of concurrent work, and reads its whole journal after each crash. With 8 technicians,
+2,000 lines and 12,000 jobs that don't clash, and a sync after every 48 jobs, runs have taken from 9
+to 43 s, or from 3 to 7 s with `--crashes 0`. slow/syncs.sh runs one, in about 40 MB.
