@@ -13,6 +13,7 @@ pub proof fn same_records_same_view(
 
   claim identical(a_view, b_view)
 
+  // They have the same rivals and the same order, so they make the same calls of `View.add`.
   histories.same_records_same_rivals(a, b)
   prove every order: Order {
     every other: Order {
@@ -47,7 +48,6 @@ pub proof fn merge_extends(
     every b: Id { clash(after.chains, a, b) == clash(before.chains, a, b) }
   }
 
-  prove every id: Id { after.rivals.get(id) == before.rivals.get(id) }
   prove after.rivals.get(last) is none
   prove every id: Id {
     if before.has(id) { ranks_below(after.chains, id, last) }
@@ -71,9 +71,6 @@ proof fn replay_is_merge(view: View, start: Wiring, history: History, ids: [Id])
   require is_order(history.chains, ids), replays_to(view, start, history, ids)
 
   claim is_merge(view, start, history)
-
-  order = Order { ids }
-  prove is_order(history.chains, order.ids) and replays_to(view, start, history, order.ids)
 }
 
 proof fn same_replay(start: Wiring, a: History, b: History, order: [Id]) {

@@ -120,14 +120,11 @@ pub fn History.is_ready_for(self, record: Record) -> Bool {
   if record.author >= @chains.size or record.seen.counts.size != @chains.size { return false }
   own_depth = record.rank().depth
   for author, chain in @chains {
-    invariant every id: Id {
-      if id.author < author and record.seen.has(id) { depth(@chains, id) < own_depth }
-    }
-
     count = record.seen.count(author)
     if count > chain.size { return false }
     if count == 0 { continue }
 
+    // The last of an author's records is the deepest, since they had all of their earlier ones.
     last = Id { author, index: count - 1 }
     prove every id: Id {
       if id.author == author and id.index < last.index { had(@chains, last, id) }
@@ -147,12 +144,8 @@ pub fn History.missing_from(self, version: Version) -> List<Id> {
   var missing = List<Id>()
   for author, chain in @chains {
     invariant is_ascending(missing)
-    invariant every id: Id {
-      missing.has(id) == (@has(id) and not version.has(id) and id.author < author)
-    }
 
     for index in version.count(author)..chain.size {
-      invariant is_ascending(missing)
       invariant every id: Id {
         missing.has(id)
           == (@has(id)
@@ -191,9 +184,6 @@ pub fn History.add(edit self, take record: Record) {
   spec before = @chains
   @depths[record.author].push(record.rank().depth)
   @chains[record.author].push(record)
-  prove every other: Id {
-    filed(@chains, other) == if other == id { old record } else { filed(before, other) }
-  }
 
   prove every other: Id { rivals.has(other) == clash(@chains, id, other) }
   prove every a: Id {
@@ -270,19 +260,6 @@ pub proof fn knowing_all_is_deepest(history: History, version: Version, id: Id) 
   require is_version_of(history.chains, version), history.has(id)
 
   claim depth(history.chains, id) < version.total()
-
-  if filed(history.chains, id) is some(record) {
-    smaller_sum(record.seen.counts, version.counts, id.author)
-  }
-}
-
-proof fn smaller_sum(a: [Size], b: [Size], at: Int) {
-  require a.size == b.size, every i in 0..a.size { a[i] <= b[i] }
-
-  claim a.sum() <= b.sum()
-  claim if 0 <= at < a.size and a[at] < b[at] { a.sum() < b.sum() }
-
-  if a.size > 0 { smaller_sum(a[..a.size - 1], b[..b.size - 1], at) }
 }
 
 // A history is always ready for its own technician's next record.
@@ -290,10 +267,4 @@ pub proof fn own_work_is_ready(history: History, record: Record) {
   require record.author < history.chains.size, is_version_of(history.chains, record.seen)
 
   claim history.can_take(record)
-
-  prove every id: Id {
-    if history.has(id) { depth(history.chains, id) < record.seen.total() }
-  } by {
-    knowing_all_is_deepest(history, record.seen, id)
-  }
 }

@@ -76,7 +76,6 @@ pub proof fn clashes_are_set_aside(view: View, start: Wiring, history: History, 
 
   claim view.set_aside.has(a) and view.set_aside.has(b)
 
-  prove clash(history.chains, b, a)
   prove every order: Order {
     if is_order(history.chains, order.ids) and replays_to(view, start, history, order.ids) {
       view.set_aside.has(a) and view.set_aside.has(b)
@@ -237,15 +236,8 @@ pub proof fn claimed_twice_is_not_trusted(
     if side.terminal == terminal and touches(history, later, side) { view.blames(side, later) }
   } by {
     // A ruling on the later job would clash with the earlier one.
-    prove every look: Id { not rules_on(view, history, look, later, side) } by {
-      if rules_on(view, history, look, later, side) {
-        sharing_a_terminal(history, earlier, look, terminal)
-        clashes_are_set_aside(view, plant.wiring, history, earlier, look)
-      }
-    }
+    prove every look: Id { not rules_on(view, history, look, later, side) }
 
     in_doubt_until_ruled_on(view, plant.wiring, history, later, side)
   }
-
-  prove view.is_disputed(terminal)
 }

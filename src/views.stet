@@ -56,7 +56,6 @@ pub fn View.causes(self, terminal: Terminal) -> List<Id> {
   spec unsorted = causes
   causes.sort()
   causes.dedup()
-  prove every cause: Rank { causes.has(cause) == unsorted.has(cause) }
   prove every id: Id {
     if @is_disputed_by(terminal, id) {
       any cause in unsorted { cause.id == id }
