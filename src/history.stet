@@ -20,6 +20,7 @@ pub type History {
       if had(@chains, b, a) { depth(@chains, a) < depth(@chains, b) }
     }
   }
+  // The depths that are kept are right, and each record has a count for each technician.
   claim @depths.size == @chains.size and every author, chain in @chains {
     @depths[author].size == chain.size
       and every index, record in chain { @depths[author][index] == record.seen.total() }
@@ -86,6 +87,7 @@ pub fn History.new(crew_size: Size) -> History {
 
 pub fn History.version(self) -> Version {
   claim is_version_of(@chains, result)
+  claim every id: Id { result.has(id) == @has(id) }
 
   Version { counts: @chains.map(chain => chain.size) }
 }

@@ -18,7 +18,12 @@ pub type View {
 
 type Causes = List<Rank> where it.size > 0
 
-pub fn View.new(take wiring: Wiring) -> View { View { wiring } }
+pub fn View.new(take wiring: Wiring) -> View {
+  claim identical(result.wiring, old wiring)
+  claim result.set_aside.is_empty() and result.doubts.is_empty()
+
+  View { wiring }
+}
 
 pub fn View.is_disputed(self, terminal: Terminal) -> Bool {
   claim result == any facing: wiring.Facing { @doubts.has(Side { terminal, facing }) }
