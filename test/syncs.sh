@@ -15,6 +15,7 @@ awk -v jobs="$jobs" 'BEGIN {
     printf "job t%d %s n%d p%d h%d\n", (job + round) % 8, action, i, i, i
     if (job % 48 == 47) print "sync"
   }
+  if (jobs % 48) print "sync"
   print "show t0"
 }' > script
 "$PROGRAM" run script > out
