@@ -61,3 +61,13 @@ test mistake_in {
   "sync ann ann"                         => "7: it takes two technicians to sync"
   "show"                                 => "7: expected show WHO"
 }
+
+test "a name with a # in it doesn't cut a swap in half" {
+  script = """
+    houses flat#2
+    wired elm/2 flat#2
+    job ann disconnect elm/2 flat#2, connect elm/2 flat#2
+    """
+
+  expect mistake_in(script) == "7: # can't be in a name, and a comment needs a space before it"
+}
