@@ -71,3 +71,18 @@ test "a name with a # in it doesn't cut a swap in half" {
 
   expect mistake_in(script) == "7: # can't be in a name, and a comment needs a space before it"
 }
+
+// The script may be refused. If it isn't, the house has that name and the swap has all its steps.
+fn check_swap_is_whole(house: Str) {
+  swap = "job ann disconnect elm/2 {house}, connect elm/1 {house}"
+  script = parse(street + "houses {house}\n{swap}") catch _ { return }
+  expect script.district.plant.name(4) == house.trim()
+  expect script.events == [:write(ann, :job([disconnect(2, 4), connect(1, 4)]))]
+}
+
+test "whatever is in a name, a script is read whole or refused" (any_char: Char) {
+  for char in List.filled_by(128, code => Char(u8(code))) + [any_char] {
+    check_swap_is_whole("flat{char}2")
+    check_swap_is_whole("flat{char}")
+  }
+}
