@@ -27,8 +27,9 @@ output. The exit code is 1 if a simulated day fails its checks, and 2 for a bad 
 
 ## Scripts
 A terminal has one side toward the exchange and one toward the house. A cabinet's terminal stands
-for a whole wire pair. A ROUTE is two or more terminals, in order from the exchange's end. `#` starts
-a comment. The first three rows have to come before the others.
+for a whole wire pair. A ROUTE is two or more terminals, in order from the exchange's end. A word
+that starts with `#` begins a comment, and a `#` later in a word is a mistake. The first three rows
+have to come before the others.
 
 | Line | What it does |
 |-|-|

@@ -35,8 +35,7 @@ pub fn parse(text: Str) -> Script {
 }
 
 fn Script.read_line(edit self, line: Str) {
-  (code, _) = line.cut('#')
-  spaced = code.replace(",", " , ")
+  spaced = without_comment(line).replace(",", " , ")
   words = spaced.words().list()
   match words {
     [] => {}
@@ -50,6 +49,16 @@ fn Script.read_line(edit self, line: Str) {
     ["wired", ..] => @district.plant.wire(read_route(@district.plant, words[1..]))
     else => @events.push(read_event(@district, words))
   }
+}
+
+// A # that's part of a word starts no comment, or a name like flat#2 would hide the rest of a job.
+fn without_comment(line: Str) -> Str {
+  (code, some(_)) = line.cut('#') else return line
+  if code.bytes.last() is some(byte) and not byte.is_space() {
+    fail Mistake { message: "# can't be in a name, and a comment needs a space before it" }
+  }
+
+  code
 }
 
 fn add_technician(edit district: District, name: Str) {

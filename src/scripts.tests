@@ -47,6 +47,8 @@ test mistake_in {
   "pairs"                                => "7: expected at least one name"
   "pairs nothing"                        => "7: \"nothing\" can't be a name"
   "pairs a, b"                           => "7: \",\" can't be a name"
+  "pairs a\t#b#c"                        => "none"
+  "sync# at noon"                        => "7: # can't be in a name, and a comment needs a space before it"
   "pairs a?"                             => "7: \"a?\" can't be a name"
   "wired elm/2 mill"                     => "7: elm/2 can't be wired to mill, as one of those sides is in use"
   "sync\npairs elm/3"                    => "8: the district has to be described before anything happens in it"
