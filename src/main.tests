@@ -25,6 +25,12 @@ test "the example tells the same story whatever the network does" (seed: Int) wi
   })
 }
 
+test "the example is played if its lines end with CR alone" with scenarios {
+  with_tool(() => {
+    expect story("run -", example.utf8_lossy().replace("\n", "\r")).bytes == example_story
+  })
+}
+
 const street = """
   technicians ann bob cy
   exchange 0101 0102
