@@ -88,3 +88,20 @@ test "whatever is in a name, a script is read whole or refused" (any_char: Char)
     check_swap_is_whole("flat{char}")
   }
 }
+
+table Ending | characters: Str {
+  lf         | "\n"
+  cr_lf      | "\r\n"
+  cr         | "\r"
+}
+
+test "each line counts, however the lines end" (endings: List<Ending>) {
+  var lines = ""
+  for at, ending in endings {
+    lines.add(if at % 2 == 0 { "show ann  # A comment ends with its line." } else { "sync" })
+    lines.add(ending.characters)
+  }
+
+  expect parse(street + lines).events.size == endings.size
+  expect mistake_in(lines + "show") == "{7 + endings.size}: expected show WHO"
+}
