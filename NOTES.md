@@ -52,5 +52,6 @@
 - Nothing but `crash during` makes a script's story depend on the seed or the faults, apart from the
   last line's counts.
 - A name is one word, with no `#`, `,`, `?` or control character, and isn't `nothing`.
+- A script's lines may end with LF, CR LF or CR.
 - A script is read in full first, so one with a mistake prints only that mistake.
 - `--loss` stops at 99, or a sync would never end. `--delay` stops at 100 ticks.

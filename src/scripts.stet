@@ -20,7 +20,9 @@ data Mistake { message: Text }
 
 pub fn parse(text: Str) -> Script {
   var script = Script { district: District { plant: Plant.new(), technicians: [] }, events: [] }
-  for index, line in text.lines() {
+
+  // `lines` doesn't end a line at a CR that has no LF after it.
+  for index, line in text.lines().flat_map(part => part.split('\r').list()) {
     script.read_line(line) catch e {
       message = match e {
         Mistake(mistake) => mistake.message
