@@ -109,8 +109,11 @@ pub spec fn View.bears_out(self, reason: Reason, steps: [Step]) -> Bool {
   }
 }
 
+// Each side's causes are in the order of the merge, so the latest is at the end of one of them.
 fn View.latest_cause(self, terminal: Terminal) -> Id {
-  @causes(terminal).last() else panic("a disputed terminal has a cause")
+  ends = wiring.Facing.all.filter_map(facing => @doubts.get(Side { terminal, facing })?.last())
+  latest = ends.max() else panic("a disputed terminal has a cause")
+  latest.id
 }
 
 // Merges the next record. `rival` is one that it clashes with, if there's any.
