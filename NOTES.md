@@ -48,7 +48,8 @@
 - A line that stops short of a house is `(open)`, and can still be certain. Pairs may be joined in a
   ring, which is on no line and isn't spare.
 - A crash during a save keeps all of the record or none, as the seed decides. In `simulate`, a
-  technician only touches the wires once the device shows the record.
+  technician only touches the wires once the device shows the record, and `--crashes` is also the
+  chance of a crash during each save. So at 100, a day records next to nothing.
 - Nothing but `crash during` makes a script's story depend on the seed or the faults, apart from the
   last line's counts.
 - A name is one word, with no `#`, `,`, `?` or control character, and isn't `nothing`.

@@ -14,7 +14,7 @@ data Options {
   loss: Loss = 20,        // the chance that a message is lost
   repeats: Percent = 10,  // the chance that a message arrives twice
   delay: Delay = 4,       // the longest that a message takes
-  crashes: Percent = 2,   // the chance that an online device crashes in a tick
+  crashes: Percent = 2,   // the chance of a crash in each tick online, or each save in simulate
   command: Command,
 }
 

@@ -25,3 +25,8 @@ do
   test "$(grep -c '^Checked: ' out)" = 2
   grep -q '^Inspect: none' out
 done
+
+# With --crashes 100, nearly every save is cut short, which leaves the checks nothing to lose.
+"$PROGRAM" simulate --inspect --loss 90 --crashes 90 --visits 200 > out
+test "$(grep -c '^Checked: ' out)" = 2
+test "$(grep -c '^[a-z]*#[0-9]*: ' out)" -ge 10
