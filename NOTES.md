@@ -11,7 +11,16 @@
 - **Does an observation settle a set-aside one that it agrees with, but hadn't heard of?** Not here,
   since it isn't "later". That can cost a second visit to a side that two people saw alike.
 - **Does a ruling bring a job back?** Not here. It settles the sides that were seen, and a job that
-  was set aside stays so. One look at one pair doesn't show that the rest of a swap was done.
+  clashed, or was built on one that did, stays set aside. One look at one pair doesn't show that
+  the rest of a swap was done.
+- **Should a job be set aside because somebody else found a wire missing?** Say Ann finds a wire
+  gone while Bob, who hasn't heard, works on the terminal at its far end. Here Bob's job is only
+  set aside if it's merged after Ann's observation, which can turn on who is listed first. It comes
+  back, with no inspection, if a record then turns up that clashes with hers. The alternative is to
+  treat the two as a clash, which costs more visits.
+- **Does a wire that nobody recorded put the rest of its line in doubt?** Not here. If a number is
+  found wired to a pair that was thought spare, the line is `certain` and `(open)` at that pair,
+  though nobody has seen the pair's other side. The alternative is to list the pair for inspection.
 
 ## Rules that must always hold
 1. Each side of a terminal has at most one accepted connection.
@@ -21,7 +30,7 @@
 4. A line that passes through a disputed terminal is marked uncertain, and that terminal is never
    offered as spare.
 5. Once everybody has synced, a line that's called certain really runs that way, and a pair that's
-   offered as spare really is free.
+   offered as spare really is free, provided that all work was recorded and observations were right.
 6. Technicians who have the same records see the same thing, in whatever order those arrived.
 7. Work that a device has confirmed is never lost, whatever crashes or goes missing on the network.
 

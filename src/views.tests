@@ -129,3 +129,16 @@ test "two who each find one end of a wire gone leave no doubt, though neither ha
   ])
   expect view.wiring.is_bare(6) and view.disputed() == []
 }
+
+test "a job that's set aside for a displaced wire comes back if that observation is set aside" {
+  records = [
+    written(ann, [0, 0, 0], found(none, 0, none)),
+    written(bob, [0, 0, 0], :job([disconnect(2, 6)])),
+  ]
+
+  expect merged(records).set_aside[first_of(bob)] == :depends_on(first_of(ann), 2)
+
+  view = merged(records[..] + [written(bob, [0, 1, 0], :job([disconnect(0, 2)]))])
+  expect view.set_aside.keys() == [first_of(ann), Id { author: bob, index: 1 }]
+  expect view.wiring.is_bare(6) and view.disputed() == [0, 2]
+}
