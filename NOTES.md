@@ -21,6 +21,9 @@
 - **Does a wire that nobody recorded put the rest of its line in doubt?** Not here. If a number is
   found wired to a pair that was thought spare, the line is `certain` and `(open)` at that pair,
   though nobody has seen the pair's other side. The alternative is to list the pair for inspection.
+- **How long can a script be, and how large a crew?** Here, months of work by tens of technicians. A
+  year by 20 takes minutes, as README.md says under "Size". Doing much better needs nodes that save
+  snapshots, so that a crash or a sync doesn't start again from the first record.
 
 ## Rules that must always hold
 1. Each side of a terminal has at most one accepted connection.

@@ -23,7 +23,8 @@ Part of the example's output, where `?` marks a disputed terminal:
              clashes with ann#1; puts 555-0103 in doubt
 
 `--help` lists the network's faults, and `simulate --help` the rest. The same options give the same
-output. The exit code is 1 if a simulated day fails its checks, and 2 for a bad script or option.
+output. The exit code is 1 if a simulated day fails its checks, 2 for a bad script or option, and 3
+if the output couldn't be written.
 
 ## Scripts
 A terminal has one side toward the exchange and one toward the house. A cabinet's terminal stands
@@ -51,6 +52,8 @@ As one record is merged:
 - Either all of a job's steps are taken and no doubt comes or goes, or no connection changes and
   just the terminals that it names are put in dispute. It's accepted exactly when it clashes with
   nothing, uses no disputed terminal and fits the wiring (src/views.stet).
+- Checking a job against the disputes and the wiring takes no longer for all the work that came
+  before it (src/views.stet). Finding its clashes can, as "Size" says.
 - The sides that an accepted observation reports on hold what it found. They only stay in doubt for
   set-aside records that its author didn't have. The far end of a wire that it displaces becomes
   bare and disputed, and every other side is as it was. Nothing else lifts a doubt (src/views.stet).
@@ -82,7 +85,7 @@ Around the merge:
 ## What's checked on every call
 - A record only joins a history if its author had more records than the author of each one that it
   knows of. The proof of the merge's order rests on that. A node's own work is proved to pass there.
-  That it passes at other nodes is only tested.
+  That it passes at other nodes is only tested, and one that didn't would keep a sync from ending.
 - A record that a view has set aside isn't added to it again.
 - A trace starts at a terminal that no wire leads to.
 
@@ -101,8 +104,9 @@ src/merging.tests tries these on generated days, and `simulate` checks the first
 - Each record is said to put the right lines in doubt, and the printed report agrees with the view
   about what's disputed.
 
-Reading scripts and the rest of a report's wording are tested by examples. That a trace ends is only
-tested too.
+The proofs start from a node's records, so they don't say which jobs a device refuses to record, or
+that a script's job is read as it was written. Those are only tested, as are the rest of a report's
+wording and that a trace ends.
 
 ## Size
 Everything is in memory. A script of 100,000 jobs by one technician takes about 2 s and 270 MB. Time
@@ -113,4 +117,9 @@ to 1,000 lines take 18 s.
 A script with many syncs also takes time in the square of its length. A node merges everything again
 after it hears of concurrent work, and reads its whole journal after each crash. With 8 technicians,
 2,000 lines and 12,000 jobs that don't clash, and a sync after every 48 jobs, runs have taken from 9
-to 43 s, or from 3 to 7 s with `--crashes 0`. slow/syncs.sh runs one, in about 40 MB.
+to 43 s, or from 3 to 7 s with `--crashes 0`. slow/syncs.sh runs one, in about 40 MB. With 20
+technicians who each do 10 jobs between syncs, 60 syncs take 21 s, and 250 take 6 minutes, or 1
+minute with `--crashes 0`.
+
+Memory grows with the cube of the crew, if they all work. With one job each, 300 technicians take
+430 MB, and 1,000 take 10 GB and 40 s.
