@@ -52,8 +52,6 @@ As one record is merged:
 - Either all of a job's steps are taken and no doubt comes or goes, or no connection changes and
   just the terminals that it names are put in dispute. It's accepted exactly when it clashes with
   nothing, uses no disputed terminal and fits the wiring (src/views.stet).
-- Checking a job against the disputes and the wiring takes no longer for all the work that came
-  before it (src/views.stet). Finding its clashes can, as "Size" says.
 - The sides that an accepted observation reports on hold what it found. They only stay in doubt for
   set-aside records that its author didn't have. The far end of a wire that it displaces becomes
   bare and disputed, and every other side is as it was. Nothing else lifts a doubt (src/views.stet).

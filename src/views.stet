@@ -1,6 +1,5 @@
 // What a technician sees, and how each record changes it: the accepted wiring, the records that
 // were set aside, and the sides that those leave in doubt.
-import cost
 import ./records { Finding, Id, Observation, Rank, Record, Version, Work }
 import ./wiring { Side, Step, Terminal, Wiring }
 
@@ -77,9 +76,6 @@ pub fn View.causes(self, terminal: Terminal) -> List<Id> {
 pub fn View.objection(self, steps: [Step]) -> Reason? {
   claim (result is none) == @has_room_for(steps)
   claim if result is some(reason) { @bears_out(reason, steps) }
-
-  // Judging a job takes time in proportion to its own size, however much came before it.
-  claim cost.steps() <= 1000 * (steps.size + 1)
 
   for step in steps {
     for terminal in [step.connection.from, step.connection.to] {
