@@ -101,6 +101,17 @@ test "bad input is refused before anything is played" with scenarios {
   })
 }
 
+test "a terminal can't be named (open) or >" with scenarios {
+  with_tool(() => {
+    start = "technicians ann\nexchange 0101\n"
+    open_house = "pairs elm/1\nhouses (open)\nwired 0101 elm/1 (open)\nshow ann\n"
+    expect run_command("run -", input: start + open_house)
+      == refusal("line 4: \"(open)\" can't be a name")
+    expect run_command("run -", input: start + "pairs elm/1 > oak/1\nhouses mill\nshow ann\n")
+      == refusal("line 3: \">\" can't be a name")
+  })
+}
+
 test "a simulated day passes its checks, and an inspection leaves nothing in doubt" (seed: Int)
     with scenarios {
   with_tool(() => {
