@@ -1,6 +1,7 @@
 import ./records { Record }
 import ./samples { ann, bob, connect, cy, disconnect, found, history_of, written }
 import ./merging
+import ./scripts
 
 fn district() -> District {
   District { plant: samples.district(), technicians: ["ann", "bob", "cy"] }
@@ -60,4 +61,26 @@ test "a report says when a conflict has been settled" {
       elm/4 elm/5
 
     """
+}
+
+test "no word that a report adds to a route can be a name" {
+  // This leaves one line complete, one disputed and one that stops short.
+  report = report_on([written(ann, [0, 0, 0], :job([connect(1, 5)]))])
+  plant = district().plant
+  names = plant.terminals().map(terminal => plant.name(terminal))
+  var added = Set<Text>()
+  for row in report.lines()[1..4] {
+    for word in row.words().list()[1..] {
+      if not names.has(word) { added.add(word) }
+    }
+  }
+
+  expect added.size >= 3
+  keyword = each("technicians", "exchange", "pairs", "houses")
+  expect added.keys().filter(word => is_accepted("{keyword} {word}")) == []
+}
+
+fn is_accepted(script: Str) -> Bool {
+  _ = scripts.parse(script) catch _ { return false }
+  true
 }
