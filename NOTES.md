@@ -64,7 +64,8 @@
   chance of a crash during each save. So at 100, a day records next to nothing.
 - Nothing but `crash during` makes a script's story depend on the seed or the faults, apart from the
   last line's counts.
-- A name is one word, with no `#`, `,`, `?` or control character, and isn't `nothing`.
+- A name is one word, with no `#`, `,`, `?` or control character, and isn't `nothing`, `(open)` or
+  `>`. It may contain one of those, as `a>b` does. That goes for terminals and technicians alike.
 - A script's lines may end with LF, CR LF or CR.
 - A script is read in full first, so one with a mistake prints only that mistake.
 - `--loss` stops at 99, or a sync would never end. `--delay` stops at 100 ticks.

@@ -11,6 +11,13 @@ import ./wiring { Step, Terminal }
 // The word for the far end of a bare side, in scripts and in reports.
 pub const nothing = "nothing"
 
+// What a report puts between the stops of a route, and after one that ends short of a house.
+const leads_to = ">"
+const open_end = "(open)"
+
+// A name that was one of these would be misread in a report.
+pub const reserved_words: List<Text> = [nothing, leads_to, open_end]
+
 // Everything that has a name.
 pub data District { plant: Plant, technicians: List<Text> }
 
@@ -91,8 +98,8 @@ fn District.line_row(self, line: Line, view: View) -> List<Text> {
   var stops = line.route.map(
     terminal => "{@plant.name(terminal)}{if view.is_disputed(terminal) { "?" } else { "" }}"
   )
-  if @plant.roles[line.end()] != :house { stops.push("(open)") }
-  [if line.is_uncertain { "uncertain" } else { "certain" }, stops.join(" > ")]
+  if @plant.roles[line.end()] != :house { stops.push(open_end) }
+  [if line.is_uncertain { "uncertain" } else { "certain" }, stops.join(" {leads_to} ")]
 }
 
 fn District.inspect_row(self, terminal: Terminal, view: View) -> List<Text> {

@@ -2,7 +2,7 @@
 // syntax.
 import ./plant { Plant, PlantError, Role }
 import ./records { Author, Observation, Work }
-import ./reports { District, nothing }
+import ./reports { District, nothing, reserved_words }
 import ./wiring { Action, Step, Terminal }
 
 pub type Event =
@@ -81,7 +81,7 @@ fn add_terminals(edit plant: Plant, names: [Str], role: Role) {
 
 // A report puts a question mark after a disputed terminal, so a name mustn't bring its own.
 fn check_name(name: Str) {
-  if name == nothing
+  if reserved_words.has(name)
       or name == ","
       or name.has('?')
       or name.chars.any(char => char.is_unsafe_to_print()) {

@@ -46,6 +46,8 @@ test mistake_in {
   "houses elm/1"                         => "7: there's already a terminal named elm/1"
   "pairs"                                => "7: expected at least one name"
   "pairs nothing"                        => "7: \"nothing\" can't be a name"
+  "technicians >"                        => "7: \">\" can't be a name"
+  "pairs a>b >> (open)2 re(open) open"   => "none"
   "pairs a, b"                           => "7: \",\" can't be a name"
   "pairs a\t#b#c"                        => "none"
   "sync# at noon"                        => "7: # can't be in a name, and a comment needs a space before it"
