@@ -1,29 +1,7 @@
 # Notes
 
 ## Open questions about the spec
-- **Does either of two clashing jobs win?** Neither does here. Both technicians handled the wires,
-  and no node can tell who did so last, so both jobs are set aside until somebody looks.
-- **What is a clash?** Here, two jobs that name the same terminal, when neither author knew of the
-  other's. That includes jobs on opposite sides of it, which together could join one customer's
-  number to another's house, and two jobs that say the same thing.
-- **What makes an observation "later"?** Here, that its author's device already had the record.
-  No clock is trusted. So a job that turns up after an inspection reopens the dispute.
-- **Does an observation settle a set-aside one that it agrees with, but hadn't heard of?** Not here,
-  since it isn't "later". That can cost a second visit to a side that two people saw alike.
-- **Does a ruling bring a job back?** Not here. It settles the sides that were seen, and a job that
-  clashed, or was built on one that did, stays set aside. One look at one pair doesn't show that
-  the rest of a swap was done.
-- **Should a job be set aside because somebody else found a wire missing?** Say Ann finds a wire
-  gone while Bob, who hasn't heard, works on the terminal at its far end. Here Bob's job is only
-  set aside if it's merged after Ann's observation, which can turn on who is listed first. It comes
-  back, with no inspection, if a record then turns up that clashes with hers. The alternative is to
-  treat the two as a clash, which costs more visits.
-- **Does a wire that nobody recorded put the rest of its line in doubt?** Not here. If a number is
-  found wired to a pair that was thought spare, the line is `certain` and `(open)` at that pair,
-  though nobody has seen the pair's other side. The alternative is to list the pair for inspection.
-- **How long can a script be, and how large a crew?** Here, months of work by tens of technicians. A
-  year by 20 takes minutes, as README.md says under "Size". Doing much better needs nodes that save
-  snapshots, so that a crash or a sync doesn't start again from the first record.
+None.
 
 ## Rules that must always hold
 1. Each side of a terminal has at most one accepted connection.
@@ -36,8 +14,19 @@
    offered as spare really is free, provided that all work was recorded and observations were right.
 6. Technicians who have the same records see the same thing, in whatever order those arrived.
 7. Work that a device has confirmed is never lost, whatever crashes or goes missing on the network.
+8. When an accepted observation finds a wire to a pair that the records had unconnected, that pair is
+   listed to inspect, and any line through it is uncertain, until somebody has seen its other side.
+9. Correctly inspecting whatever is listed, round after round, always ends with nothing left to
+   inspect.
 
 ## Other rules
+- Two jobs clash if they name the same terminal, and neither author knew of the other's. That
+  includes jobs on opposite sides of it, and two that say the same thing. Neither of them wins.
+- An observation is "later" than a record if its author's device already had that record. No clock
+  is trusted, so a job that turns up after an inspection reopens the dispute.
+- An observation doesn't settle a set-aside one that its author hadn't heard of, even if they agree.
+- A ruling brings no job back. It settles the sides that were seen, and a job that clashed, or was
+  built on one that did, stays set aside.
 - A device refuses a job that uses a terminal which it shows as disputed, or that doesn't fit the
   wiring which it shows. The script goes on, and the exit code is still 0.
 - A job depends on a set-aside record if it names a terminal which that record left disputed. The
@@ -52,8 +41,17 @@
   of the other's record. Two such observations clash only if they disagree about a side. An
   observation that clashes is set aside, as a job is.
 - An observation needs no dispute. If it contradicts an accepted connection, it wins, and the other
-  end of that connection becomes disputed. A concurrent job that names that far terminal is set
-  aside if it's merged afterward.
+  end of that connection becomes disputed.
+- A concurrent job that names that far terminal doesn't clash with the observation. It's set aside
+  if it's merged afterward, and comes back, with no inspection, if a record then turns up that
+  clashes with the observation.
+- If an accepted observation follows a wire, in either direction, to a pair that had no accepted
+  connection just before it was merged, it puts that pair's other side in doubt, whether or not the
+  pair was disputed. The wire is still accepted. The side gains no cause if it's in doubt already,
+  or if the same observation reports on it. A job never raises this doubt.
+- That doubt, like the one at the far end of a displaced wire, is settled by any accepted observation
+  that's merged afterward and reports on that side, even one that finds it bare, or whose author
+  hadn't heard. Seeing only the first wire again settles nothing.
 - Records are merged in order of how many their authors had, and then as the technicians are listed.
 - A record that clashes with several is reported with just one: the earliest by the technician who
   was listed first.
@@ -69,3 +67,4 @@
 - A script's lines may end with LF, CR LF or CR.
 - A script is read in full first, so one with a mistake prints only that mistake.
 - `--loss` stops at 99, or a sync would never end. `--delay` stops at 100 ticks.
+- The program has to handle months of work by tens of technicians. Nodes save no snapshots.
