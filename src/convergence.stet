@@ -3,13 +3,13 @@ part of merging
 
 // Technicians who have the same records see the same thing, in whatever order those arrived.
 pub proof fn same_records_same_view(
-  start: Wiring,
+  plant: Plant,
   a: History,
   b: History,
   a_view: View,
   b_view: View,
 ) {
-  require a.chains == b.chains, is_merge(a_view, start, a), is_merge(b_view, start, b)
+  require a.chains == b.chains, is_merge(a_view, plant, a), is_merge(b_view, plant, b)
 
   claim identical(a_view, b_view)
 
@@ -18,29 +18,29 @@ pub proof fn same_records_same_view(
   prove every order: Order {
     every other: Order {
       if is_order(a.chains, order.ids) and is_order(b.chains, other.ids) {
-        identical(replay(start, a, order.ids), replay(start, b, other.ids))
+        identical(replay(plant, a, order.ids), replay(plant, b, other.ids))
       }
     }
   } by {
     histories.has_one_order(a.chains, order.ids, other.ids)
-    same_replay(start, a, b, order.ids)
+    same_replay(plant, a, b, order.ids)
   }
 }
 
 // A record that knows of all the others clashes with none, and comes last in the merge.
 pub proof fn merge_extends(
-  start: Wiring,
+  plant: Plant,
   before: History,
   after: History,
   view: View,
   record: Record,
 ) {
-  require is_merge(view, start, before), is_version_of(before.chains, record.seen)
+  require is_merge(view, plant, before), is_version_of(before.chains, record.seen)
   require every id: Id {
     filed(after.chains, id) == if id == record.id() { record } else { filed(before.chains, id) }
   }
 
-  claim if added(view, record, none) is some(next) { is_merge(next, start, after) }
+  claim if added(view, record, none) is some(next) { is_merge(next, plant, after) }
 
   last = record.id()
   prove filed(after.chains, last) == record and filed(before.chains, last) is none
@@ -57,28 +57,28 @@ pub proof fn merge_extends(
 
   if added(view, record, none) is some(next) {
     prove every order: Order {
-      if is_order(before.chains, order.ids) and replays_to(view, start, before, order.ids) {
-        is_merge(next, start, after)
+      if is_order(before.chains, order.ids) and replays_to(view, plant, before, order.ids) {
+        is_merge(next, plant, after)
       }
     } by {
-      same_replay(start, before, after, order.ids)
-      replay_is_merge(next, start, after, order.ids + [last])
+      same_replay(plant, before, after, order.ids)
+      replay_is_merge(next, plant, after, order.ids + [last])
     }
   }
 }
 
-proof fn replay_is_merge(view: View, start: Wiring, history: History, ids: [Id]) {
-  require is_order(history.chains, ids), replays_to(view, start, history, ids)
+proof fn replay_is_merge(view: View, plant: Plant, history: History, ids: [Id]) {
+  require is_order(history.chains, ids), replays_to(view, plant, history, ids)
 
-  claim is_merge(view, start, history)
+  claim is_merge(view, plant, history)
 }
 
-proof fn same_replay(start: Wiring, a: History, b: History, order: [Id]) {
+proof fn same_replay(plant: Plant, a: History, b: History, order: [Id]) {
   require every id in order {
     filed(a.chains, id) == filed(b.chains, id) and a.rivals.get(id) == b.rivals.get(id)
   }
 
-  claim identical(replay(start, a, order), replay(start, b, order))
+  claim identical(replay(plant, a, order), replay(plant, b, order))
 
-  if order.size > 0 { same_replay(start, a, b, order[..order.size - 1]) }
+  if order.size > 0 { same_replay(plant, a, b, order[..order.size - 1]) }
 }

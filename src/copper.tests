@@ -11,7 +11,7 @@ test "a job pulls out whatever is in its way" {
 
 test "work that a view hasn't heard of shows as a mistake" {
   var copper = Copper.new(district())
-  view = merging.merge(district().wiring, history_of([]))
+  view = merging.merge(district(), history_of([]))
   expect copper.find_mistake(view) is none
   copper.perform([connect(5, 10)])
   expect copper.find_mistake(view) == 5

@@ -6,9 +6,9 @@ import ./journals { Journal, PowerCut }
 import ./merging
 import ./network { Network, Packet, Percent, happens }
 import ./nodes { Node }
+import ./plant { Plant }
 import ./records { Author, Id, Work }
 import ./views { View }
-import ./wiring { Wiring }
 
 // `crashes` is the chance that a device crashes in one tick.
 pub data Conditions { seed: Int, faults: network.Faults, crashes: Percent }
@@ -20,25 +20,25 @@ data Device { node: Node, journal: Journal }
 
 pub type Crew {
   devices: List<Device>,
-  start: Frozen<Wiring>,
+  plant: Frozen<Plant>,
   crash_chance: Percent,
   rng: Rng,
   pub readonly network: Network,
   pub readonly crashes: Int = 0,
 }
-  claim every device in @devices { identical(device.node.start, @start) }
+  claim every device in @devices { identical(device.node.plant, @plant) }
 
-pub fn Crew.new(size: Size, take wiring: Wiring, conditions: Conditions) -> Crew {
-  start = Frozen.of(wiring)
+pub fn Crew.new(size: Size, take plant: Plant, conditions: Conditions) -> Crew {
+  shared_plant = Frozen.of(plant)
   devices = List.filled_by(size, author => {
     var journal = Journal.new()
-    node = Node.recover(author, size, start, edit journal)
+    node = Node.recover(author, size, shared_plant, edit journal)
     Device { node, journal }
   })
 
   Crew {
     devices,
-    start,
+    plant: shared_plant,
     crash_chance: conditions.crashes,
     rng: random.stream(conditions.seed, 0),
     network: Network.new(conditions.faults, random.stream(conditions.seed, 1)),
@@ -50,7 +50,7 @@ pub fn Crew.everybody(self) -> List<Author> { List.filled_by(@devices.size, auth
 pub fn Crew.history(self, author: Author) -> read History { @devices[author].node.history }
 
 pub fn Crew.view(edit self, author: Author) -> Frozen<View> {
-  claim merging.is_merge(result.value, @start.value, @history(author))
+  claim merging.is_merge(result.value, @plant.value, @history(author))
 
   @devices[author].node.view()
 }
@@ -84,7 +84,7 @@ pub fn Crew.crash(edit self, author: Author) {
   crew_size = @devices.size
   edit device = @devices[author]
   device.journal.cut_power(@rng.between(0, device.journal.unsynced_bytes()))
-  device.node = Node.recover(author, crew_size, @start, edit device.journal)
+  device.node = Node.recover(author, crew_size, @plant, edit device.journal)
 }
 
 // Runs one tick, in which only the technicians who are `online` can reach each other.

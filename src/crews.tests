@@ -3,7 +3,7 @@ import ./samples { ann, bob, connect, cy, district, first_of }
 
 fn stormy_crew(seed: Int) -> Crew {
   faults = Faults { loss: 50, repeats: 30, max_delay: 6 }
-  Crew.new(3, district().wiring, Conditions { seed, faults, crashes: 20 })
+  Crew.new(3, district(), Conditions { seed, faults, crashes: 20 })
 }
 
 test "three who claim one pair at once all come to see the same clash" (seed: Int) {
@@ -41,7 +41,7 @@ test "a crash during a save keeps all of the job or none, and says which" {
 
 test "a sync ends even if nearly everything is lost and every tick is a crash" {
   faults = Faults { loss: 90, repeats: 100, max_delay: 20 }
-  var crew = Crew.new(3, district().wiring, Conditions { seed: 1, faults, crashes: 100 })
+  var crew = Crew.new(3, district(), Conditions { seed: 1, faults, crashes: 100 })
   id = crew.write(ann, :job([connect(2, 5)]))
   crew.sync(crew.everybody())
   expect crew.history(bob).has(id) and crew.history(cy).has(id)
@@ -49,7 +49,7 @@ test "a sync ends even if nearly everything is lost and every tick is a crash" {
 
 test "a slow network isn't flooded with copies" {
   faults = Faults { loss: 0, repeats: 0, max_delay: 100 }
-  var crew = Crew.new(2, district().wiring, Conditions { seed: 1, faults, crashes: 0 })
+  var crew = Crew.new(2, district(), Conditions { seed: 1, faults, crashes: 0 })
   _ = crew.write(ann, :job([connect(2, 5)]))
   crew.sync(crew.everybody())
   expect crew.network.counts.sent < 30

@@ -2,75 +2,75 @@
 // `count` records of `order`, or of them all if there's no count.
 part of merging
 
-proof fn unmerged_leaves_no_mark(view: View, start: Wiring, history: History, order: [Id], id: Id) {
-  require replays_to(view, start, history, order), not order.has(id)
+proof fn unmerged_leaves_no_mark(view: View, plant: Plant, history: History, order: [Id], id: Id) {
+  require replays_to(view, plant, history, order), not order.has(id)
 
   claim not view.set_aside.has(id) and every side: Side { not view.blames(side, id) }
 
-  if order.size > 0 and replay(start, history, order[..order.size - 1]) is some(before) {
-    unmerged_leaves_no_mark(before, start, history, order[..order.size - 1], id)
+  if order.size > 0 and replay(plant, history, order[..order.size - 1]) is some(before) {
+    unmerged_leaves_no_mark(before, plant, history, order[..order.size - 1], id)
   }
 }
 
 // Later records never change whether or why one was set aside, or add to what it's blamed for.
 proof fn verdict_stands(
   view: View,
-  start: Wiring,
+  plant: Plant,
   history: History,
   order: [Id],
   count: Int,
   at: Int,
 ) {
   require is_order(history.chains, order), 0 <= at < count <= order.size
-  require replays_to(view, start, history, order[..count])
+  require replays_to(view, plant, history, order[..count])
 
-  claim replay(start, history, order[..at + 1]) is some(then)
+  claim replay(plant, history, order[..at + 1]) is some(then)
     and view.set_aside.get(order[at]) == then.set_aside.get(order[at])
     and every side: Side {
       if view.blames(side, order[at]) { then.blames(side, order[at]) }
     }
 
-  if count > at + 1 and replay(start, history, order[..count - 1]) is some(before) {
-    verdict_stands(before, start, history, order, count - 1, at)
+  if count > at + 1 and replay(plant, history, order[..count - 1]) is some(before) {
+    verdict_stands(before, plant, history, order, count - 1, at)
   }
 }
 
 proof fn verdicts_stand(
   view: View,
-  start: Wiring,
+  plant: Plant,
   history: History,
   order: [Id],
   count: Int,
   last: View,
 ) {
   require is_order(history.chains, order), 0 <= count <= order.size
-  require replays_to(view, start, history, order[..count]), replays_to(last, start, history, order)
+  require replays_to(view, plant, history, order[..count]), replays_to(last, plant, history, order)
 
   claim every id in order[..count] { view.set_aside.has(id) == last.set_aside.has(id) }
 
   prove every at in 0..count {
     view.set_aside.has(order[at]) == last.set_aside.has(order[at])
   } by {
-    verdict_stands(view, start, history, order, count, at)
-    verdict_stands(last, start, history, order, order.size, at)
+    verdict_stands(view, plant, history, order, count, at)
+    verdict_stands(last, plant, history, order, order.size, at)
   }
 }
 
-proof fn rivals_are_set_aside(view: View, start: Wiring, history: History, order: [Id]) {
-  require replays_to(view, start, history, order)
+proof fn rivals_are_set_aside(view: View, plant: Plant, history: History, order: [Id]) {
+  require replays_to(view, plant, history, order)
 
   claim every id in order {
     if history.rivals.has(id) { view.set_aside.has(id) }
   }
 
-  if order.size > 0 and replay(start, history, order[..order.size - 1]) is some(before) {
-    rivals_are_set_aside(before, start, history, order[..order.size - 1])
+  if order.size > 0 and replay(plant, history, order[..order.size - 1]) is some(before) {
+    rivals_are_set_aside(before, plant, history, order[..order.size - 1])
   }
 }
 
 proof fn doubt_so_far(
   view: View,
-  start: Wiring,
+  plant: Plant,
   history: History,
   order: [Id],
   count: Int,
@@ -78,18 +78,18 @@ proof fn doubt_so_far(
   side: Side,
 ) {
   require is_order(history.chains, order), 0 <= count <= order.size
-  require replays_to(view, start, history, order[..count]), view.set_aside.has(id)
+  require replays_to(view, plant, history, order[..count]), view.set_aside.has(id)
 
   claim view.blames(side, id)
     == (touches(history, id, side)
       and not any ruling in order[..count] { rules_on(view, history, ruling, id, side) })
 
-  if count > 0 and replay(start, history, order[..count - 1]) is some(before) {
+  if count > 0 and replay(plant, history, order[..count - 1]) is some(before) {
     if order[count - 1] == id {
-      unmerged_leaves_no_mark(before, start, history, order[..count - 1], id)
+      unmerged_leaves_no_mark(before, plant, history, order[..count - 1], id)
       prove every ruling in order[..count] { not had(history.chains, ruling, id) }
     } else {
-      doubt_so_far(before, start, history, order, count - 1, id, side)
+      doubt_so_far(before, plant, history, order, count - 1, id, side)
       prove every ruling in order[..count - 1] {
         rules_on(view, history, ruling, id, side) == rules_on(before, history, ruling, id, side)
       }
@@ -102,14 +102,14 @@ proof fn doubt_so_far(
 
 proof fn accepted_job_had_a_ruling(
   view: View,
-  start: Wiring,
+  plant: Plant,
   history: History,
   order: [Id],
   id: Id,
   side: Side,
   job: Id,
 ) {
-  require is_order(history.chains, order), replays_to(view, start, history, order)
+  require is_order(history.chains, order), replays_to(view, plant, history, order)
   require view.set_aside.has(id), touches(history, id, side), not view.set_aside.has(job)
   require is_job(history, job), had(history.chains, job, id), names(history, job, side.terminal)
 
@@ -120,13 +120,13 @@ proof fn accepted_job_had_a_ruling(
   prove order.has(job) and order.has(id)
 
   if order.find(job) is some(at) {
-    verdict_stands(view, start, history, order, order.size, at)
-    if replay(start, history, order[..at]) is some(before) {
+    verdict_stands(view, plant, history, order, order.size, at)
+    if replay(plant, history, order[..at]) is some(before) {
       // The doubt was gone when the job's turn came, so a ruling came ahead of it.
       prove order[..at].has(id)
-      verdicts_stand(before, start, history, order, at, view)
+      verdicts_stand(before, plant, history, order, at, view)
       prove not before.blames(side, id)
-      doubt_so_far(before, start, history, order, at, id, side)
+      doubt_so_far(before, plant, history, order, at, id, side)
 
       // If the job's author hadn't had that ruling, the two would clash.
       prove not history.rivals.has(job)

@@ -6,39 +6,39 @@ import ./plant { Plant }
 import ./records { Id, Record }
 import ./tracing
 import ./views { View, displaces }
-import ./wiring { Side, Terminal, Wiring }
+import ./wiring { Side, Terminal }
 
-pub fn merge(start: Wiring, history: History) -> View {
-  claim is_merge(result, start, history)
+pub fn merge(plant: Plant, history: History) -> View {
+  claim is_merge(result, plant, history)
 
-  var view = View.new(start)
+  var view = View.new(plant.wiring)
   order = history.in_order()
   for at, id in order {
-    invariant replays_to(view, start, history, order[..at])
+    invariant replays_to(view, plant, history, order[..at])
 
     view.add(history.record(id), history.rivals.get(id))
   }
 
-  proof replay_is_merge(view, start, history, order)
+  proof replay_is_merge(view, plant, history, order)
   view
 }
 
 // Whether the view is what comes of adding each of the history's records, in order of rank.
-pub spec fn is_merge(view: View, start: Wiring, history: History) -> Bool {
+pub spec fn is_merge(view: View, plant: Plant, history: History) -> Bool {
   any order: Order {
-    is_order(history.chains, order.ids) and replays_to(view, start, history, order.ids)
+    is_order(history.chains, order.ids) and replays_to(view, plant, history, order.ids)
   }
 }
 
 pub spec data Order { ids: List<Id> }
 
-pub spec fn replays_to(view: View, start: Wiring, history: History, order: [Id]) -> Bool {
-  replay(start, history, order) is some(replayed) and identical(replayed, view)
+pub spec fn replays_to(view: View, plant: Plant, history: History, order: [Id]) -> Bool {
+  replay(plant, history, order) is some(replayed) and identical(replayed, view)
 }
 
-pub spec fn replay(start: Wiring, history: History, order: [Id]) -> View? {
-  id = order.last() else return View.new(start)
-  before = try replay(start, history, order[..order.size - 1])
+pub spec fn replay(plant: Plant, history: History, order: [Id]) -> View? {
+  id = order.last() else return View.new(plant.wiring)
+  before = try replay(plant, history, order[..order.size - 1])
   added(before, try filed(history.chains, id), history.rivals.get(id))
 }
 
@@ -71,17 +71,17 @@ pub spec fn rules_on(view: View, history: History, ruling: Id, id: Id, side: Sid
 }
 
 // Two records that clash are both set aside.
-pub proof fn clashes_are_set_aside(view: View, start: Wiring, history: History, a: Id, b: Id) {
-  require is_merge(view, start, history), clash(history.chains, a, b)
+pub proof fn clashes_are_set_aside(view: View, plant: Plant, history: History, a: Id, b: Id) {
+  require is_merge(view, plant, history), clash(history.chains, a, b)
 
   claim view.set_aside.has(a) and view.set_aside.has(b)
 
   prove every order: Order {
-    if is_order(history.chains, order.ids) and replays_to(view, start, history, order.ids) {
+    if is_order(history.chains, order.ids) and replays_to(view, plant, history, order.ids) {
       view.set_aside.has(a) and view.set_aside.has(b)
     }
   } by {
-    rivals_are_set_aside(view, start, history, order.ids)
+    rivals_are_set_aside(view, plant, history, order.ids)
   }
 }
 
@@ -89,25 +89,25 @@ pub proof fn clashes_are_set_aside(view: View, start: Wiring, history: History, 
 // It leaves no other side in doubt.
 pub proof fn in_doubt_until_ruled_on(
   view: View,
-  start: Wiring,
+  plant: Plant,
   history: History,
   id: Id,
   side: Side,
 ) {
-  require is_merge(view, start, history), view.set_aside.has(id)
+  require is_merge(view, plant, history), view.set_aside.has(id)
 
   claim view.blames(side, id)
     == (touches(history, id, side)
       and not any ruling: Id { rules_on(view, history, ruling, id, side) })
 
   prove every order: Order {
-    if is_order(history.chains, order.ids) and replays_to(view, start, history, order.ids) {
+    if is_order(history.chains, order.ids) and replays_to(view, plant, history, order.ids) {
       view.blames(side, id)
         == (touches(history, id, side)
           and not any ruling: Id { rules_on(view, history, ruling, id, side) })
     }
   } by {
-    doubt_so_far(view, start, history, order.ids, order.ids.size, id, side)
+    doubt_so_far(view, plant, history, order.ids, order.ids.size, id, side)
   }
 }
 
@@ -115,13 +115,13 @@ pub proof fn in_doubt_until_ruled_on(
 // they also had a ruling on each side which that record touched there.
 pub proof fn dependents_are_set_aside(
   view: View,
-  start: Wiring,
+  plant: Plant,
   history: History,
   id: Id,
   side: Side,
   job: Id,
 ) {
-  require is_merge(view, start, history), view.set_aside.has(id), touches(history, id, side)
+  require is_merge(view, plant, history), view.set_aside.has(id), touches(history, id, side)
   require is_job(history, job), had(history.chains, job, id), names(history, job, side.terminal)
 
   claim view.set_aside.has(job) or any ruling: Id {
@@ -130,14 +130,14 @@ pub proof fn dependents_are_set_aside(
 
   prove every order: Order {
     if is_order(history.chains, order.ids)
-        and replays_to(view, start, history, order.ids)
+        and replays_to(view, plant, history, order.ids)
         and not view.set_aside.has(job) {
       any ruling: Id {
         rules_on(view, history, ruling, id, side) and had(history.chains, job, ruling)
       }
     }
   } by {
-    accepted_job_had_a_ruling(view, start, history, order.ids, id, side, job)
+    accepted_job_had_a_ruling(view, plant, history, order.ids, id, side, job)
   }
 }
 
@@ -145,15 +145,15 @@ pub proof fn dependents_are_set_aside(
 // ahead of the one at `at`.
 pub proof fn nothing_is_made_up(
   view: View,
-  start: Wiring,
+  plant: Plant,
   history: History,
   order: [Id],
   at: Int,
   before: View,
   record: Record,
 ) {
-  require is_order(history.chains, order), replays_to(view, start, history, order)
-  require 0 <= at < order.size, replays_to(before, start, history, order[..at])
+  require is_order(history.chains, order), replays_to(view, plant, history, order)
+  require 0 <= at < order.size, replays_to(before, plant, history, order[..at])
   require filed(history.chains, order[at]) == record
 
   // A record is set aside exactly if it clashes, or is a job that there was no room for.
@@ -177,28 +177,28 @@ pub proof fn nothing_is_made_up(
     }
   }
 
-  unmerged_leaves_no_mark(before, start, history, order[..at], order[at])
-  verdict_stands(view, start, history, order, order.size, at)
+  unmerged_leaves_no_mark(before, plant, history, order[..at], order[at])
+  verdict_stands(view, plant, history, order, order.size, at)
 }
 
 // Every record that a view sets aside or blames is in the history.
 pub proof fn only_records_are_blamed(
   view: View,
-  start: Wiring,
+  plant: Plant,
   history: History,
   id: Id,
   side: Side,
 ) {
-  require is_merge(view, start, history), not history.has(id)
+  require is_merge(view, plant, history), not history.has(id)
 
   claim not view.set_aside.has(id) and not view.blames(side, id)
 
   prove every order: Order {
-    if is_order(history.chains, order.ids) and replays_to(view, start, history, order.ids) {
+    if is_order(history.chains, order.ids) and replays_to(view, plant, history, order.ids) {
       not view.set_aside.has(id) and not view.blames(side, id)
     }
   } by {
-    unmerged_leaves_no_mark(view, start, history, order.ids, id)
+    unmerged_leaves_no_mark(view, plant, history, order.ids, id)
   }
 }
 
@@ -212,7 +212,7 @@ pub proof fn claimed_twice_is_not_trusted(
   b: Id,
   terminal: Terminal,
 ) {
-  require is_merge(view, plant.wiring, history), terminal < plant.roles.size
+  require is_merge(view, plant, history), terminal < plant.roles.size
   require is_job(history, a), names(history, a, terminal)
   require is_job(history, b), names(history, b, terminal)
   require a != b, not had(history.chains, a, b), not had(history.chains, b, a)
@@ -230,7 +230,7 @@ pub proof fn claimed_twice_is_not_trusted(
   }
 
   sharing_a_terminal(history, a, b, terminal)
-  clashes_are_set_aside(view, plant.wiring, history, a, b)
+  clashes_are_set_aside(view, plant, history, a, b)
   (earlier, later) = if ranks_below(history.chains, a, b) { (a, b) } else { (b, a) }
   prove every side: Side {
     if side.terminal == terminal and touches(history, later, side) { view.blames(side, later) }
@@ -238,6 +238,6 @@ pub proof fn claimed_twice_is_not_trusted(
     // A ruling on the later job would clash with the earlier one.
     prove every look: Id { not rules_on(view, history, look, later, side) }
 
-    in_doubt_until_ruled_on(view, plant.wiring, history, later, side)
+    in_doubt_until_ruled_on(view, plant, history, later, side)
   }
 }

@@ -99,7 +99,7 @@ fn watch_day(seed: Int, habits: Habits, after_visit: fn(edit Day)) -> Day {
   }
 
   var day = Day {
-    crew: Crew.new(3, district().wiring, conditions),
+    crew: Crew.new(3, district(), conditions),
     copper: Copper.new(district()),
     confirmed: Map(),
   }
@@ -140,7 +140,7 @@ test "all day, each device shows what a plain model makes of its records" (seed:
 
 test "everybody ends with all confirmed work, and the same view of it" (seed: Int) {
   var day = any_day(seed, each(Habits.all))
-  fresh = merge(district().wiring, day.crew.history(0))
+  fresh = merge(district(), day.crew.history(0))
   for author in day.crew.everybody() {
     expect day.crew.view(author).value == fresh
     expect day.crew.history(author).in_order().size == day.confirmed.size
@@ -207,7 +207,7 @@ test "a job is only set aside for a clash, or for what was left in doubt" (seed:
   habits = each(Habits.all)
   var day = any_day(seed, habits)
   history = day.crew.history(0)
-  view = merge(district().wiring, history)
+  view = merge(district(), history)
   for id, reason in view.set_aside {
     if habits == :careful { expect not history.rivals.is_empty() }
     expect reason is not :misfit(_)

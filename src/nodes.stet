@@ -6,9 +6,9 @@
 import ./history { History, filed, is_version_of }
 import ./journals { Journal }
 import ./merging { is_merge }
+import ./plant { Plant }
 import ./records { Author, Id, Record, Version, Work }
 import ./views { Reason, View }
-import ./wiring { Wiring }
 
 pub type Message = have(Version) | record(Record)
 
@@ -18,7 +18,7 @@ pub data Refusal { reason: Reason }
 pub type Node {
   pub readonly history: History,
   author: Author,
-  pub readonly start: Frozen<Wiring>,
+  pub readonly plant: Frozen<Plant>,
   // Records that arrived ahead of something that their author had.
   early: Map<Id, Record> = Map(),
   // The merged history, or none if it has to be merged again.
@@ -26,7 +26,7 @@ pub type Node {
 }
   claim @author < @history.chains.size
   // What's kept is never stale, even if it was extended and not merged afresh.
-  claim if @merged is some(view) { is_merge(view.value, @start.value, @history) }
+  claim if @merged is some(view) { is_merge(view.value, @plant.value, @history) }
   // A running node never drops a record, or changes one.
   claim every method {
     every id: Id {
@@ -37,20 +37,20 @@ pub type Node {
 pub fn Node.recover(
   author: Author,
   crew_size: Size,
-  start: Frozen<Wiring>,
+  plant: Frozen<Plant>,
   edit journal: Journal,
 ) -> Node {
   require author < crew_size
 
-  var node = Node { history: History.new(crew_size), author, start }
+  var node = Node { history: History.new(crew_size), author, plant }
   for record in take journal.recover() { node.take_in(record) }
   node
 }
 
 pub fn Node.view(edit self) -> Frozen<View> {
-  claim is_merge(result.value, @start.value, @history) and identical(@history, old @history)
+  claim is_merge(result.value, @plant.value, @history) and identical(@history, old @history)
 
-  view = @merged else Frozen.of(merging.merge(@start.value, @history))
+  view = @merged else Frozen.of(merging.merge(@plant.value, @history))
   @merged = view
   view
 }
@@ -134,6 +134,6 @@ fn Node.adopt(edit self, take record: Record) {
 
   @history.add(record)
   proof if before.merged is some(view) and @merged is not none {
-    merging.merge_extends(@start.value, before.history, @history, view.value, old record)
+    merging.merge_extends(@plant.value, before.history, @history, view.value, old record)
   }
 }

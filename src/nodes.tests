@@ -4,7 +4,7 @@ import ./samples { ann, bob, connect, cy, disconnect, district, first_of, found 
 data Device { node: Node, journal: Journal }
 
 fn boot(author: Author, take journal: Journal = Journal.new()) -> Device {
-  node = Node.recover(author, 3, Frozen.of(district().wiring), edit journal)
+  node = Node.recover(author, 3, Frozen.of(district()), edit journal)
   Device { node, journal }
 }
 

@@ -6,7 +6,7 @@ import ./scripts { Event, Script }
 
 pub fn play(script: Script, conditions: Conditions) -> Text {
   district = script.district
-  var crew = Crew.new(district.technicians.size, district.plant.wiring, conditions), story = ""
+  var crew = Crew.new(district.technicians.size, district.plant, conditions), story = ""
   for event in script.events { story.add(play_event(district, edit crew, event)) }
 
   story + reports.network_summary(crew)

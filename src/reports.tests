@@ -9,7 +9,7 @@ fn district() -> District {
 
 fn report_on(records: [Record]) -> Text {
   history = history_of(records)
-  district().report(history, merging.merge(district().plant.wiring, history))
+  district().report(history, merging.merge(district().plant, history))
 }
 
 test "a report says which lines each record puts in doubt" {

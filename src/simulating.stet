@@ -59,7 +59,7 @@ fn Day.new(town: Town, crew_size: CrewSize, conditions: Conditions) -> Day {
   technicians = List.filled_by(crew_size, at => "{first_names.get(at) else "tech{at + 1}"}")
   Day {
     district: District { plant: town.plant, technicians },
-    crew: Crew.new(crew_size, town.plant.wiring, conditions),
+    crew: Crew.new(crew_size, town.plant, conditions),
     copper: Copper.new(town.plant),
   }
 }
@@ -140,7 +140,7 @@ fn Day.review(edit self, title: Str) -> Bool {
 }
 
 fn Day.find_fault(edit self) -> Text? {
-  merged = merging.merge(@district.plant.wiring, @crew.history(foreman))
+  merged = merging.merge(@district.plant, @crew.history(foreman))
   for author, name in @district.technicians {
     for id, work in @confirmed {
       history = @crew.history(author)

@@ -2,7 +2,7 @@ import ./records { Record }
 import ./samples { ann, bob, connect, cy, disconnect, district, found, history_of, written }
 import ./merging
 
-fn merged(records: [Record]) -> View { merging.merge(district().wiring, history_of(records)) }
+fn merged(records: [Record]) -> View { merging.merge(district(), history_of(records)) }
 
 fn certain(route: Route) -> Line { Line { route, is_uncertain: false } }
 

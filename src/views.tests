@@ -1,9 +1,21 @@
-// Terminals 0 and 1 are at the exchange, 2 to 5 are pairs, and 6 and 7 are houses.
+// Terminals 0 and 1 are at the exchange, 6 and 7 are houses, and the others, up to 10, are pairs.
+import ./plant { Plant }
 import ./samples { ann, bob, connect, cy, disconnect, first_of, found, history_of, wired, written }
 import ./merging
 
-fn start() -> Wiring {
-  wired([connect(0, 2), connect(2, 6), connect(1, 3), connect(3, 7)])
+fn start() -> Plant {
+  var plant = Plant.new()
+  for terminal in 0..=10 {
+    plant.add("{terminal}", match terminal {
+      0 | 1 => :exchange
+      6 | 7 => :house
+      else => :pair
+    })
+  }
+
+  plant.wire([0, 2, 6])
+  plant.wire([1, 3, 7])
+  plant
 }
 
 fn move(line: Terminal, from: Terminal, to: Terminal, house: Terminal) -> Work {
@@ -30,7 +42,7 @@ test "swaps on different pairs are both accepted" {
 
 test "two swaps that claim one pair are both set aside whole" {
   view = merged(rival_moves())
-  expect view.wiring == start()
+  expect view.wiring == start().wiring
   expect view.set_aside[first_of(ann)] == :clashes_with(first_of(bob))
   expect view.set_aside[first_of(bob)] == :clashes_with(first_of(ann))
   expect view.disputed() == [0, 1, 2, 3, 4, 6, 7]
@@ -55,7 +67,7 @@ test "jobs built on a clashing one are set aside in turn, and unrelated ones are
 test "a job that doesn't fit the wiring is set aside" {
   view = merged([written(ann, [0, 0, 0], :job([connect(4, 5), connect(5, 6)]))])
   expect view.set_aside[first_of(ann)] == :misfit(connect(5, 6))
-  expect view.wiring == start() and view.disputed() == [4, 5, 6]
+  expect view.wiring == start().wiring and view.disputed() == [4, 5, 6]
 }
 
 test "a later observation rules on the sides that it saw, and on no others" {
@@ -76,7 +88,7 @@ test "a job that's built on a ruling is accepted" {
 test "an observation is no ruling if its author hadn't heard of one of the jobs" {
   view = merged(rival_moves() + [written(cy, [0, 1, 0], found(1, 4, 7))])
   expect view.set_aside[first_of(cy)] == :clashes_with(first_of(ann))
-  expect view.wiring == start() and view.is_disputed(4)
+  expect view.wiring == start().wiring and view.is_disputed(4)
 }
 
 test "two inspectors settle a terminal if they agree, and not if they differ" {
