@@ -40,7 +40,7 @@ pub proof fn merge_extends(
     filed(after.chains, id) == if id == record.id() { record } else { filed(before.chains, id) }
   }
 
-  claim if added(view, record, none) is some(next) { is_merge(next, plant, after) }
+  claim if added(view, plant, record, none) is some(next) { is_merge(next, plant, after) }
 
   last = record.id()
   prove filed(after.chains, last) == record and filed(before.chains, last) is none
@@ -55,7 +55,7 @@ pub proof fn merge_extends(
     histories.knowing_all_is_deepest(before, record.seen, id)
   }
 
-  if added(view, record, none) is some(next) {
+  if added(view, plant, record, none) is some(next) {
     prove every order: Order {
       if is_order(before.chains, order.ids) and replays_to(view, plant, before, order.ids) {
         is_merge(next, plant, after)

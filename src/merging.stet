@@ -5,7 +5,7 @@ import ./history as histories { History, clash, filed, had, is_order, is_version
 import ./plant { Plant }
 import ./records { Id, Record }
 import ./tracing
-import ./views { View, displaces }
+import ./views { View, displaces, leaves_unseen }
 import ./wiring { Side, Terminal }
 
 pub fn merge(plant: Plant, history: History) -> View {
@@ -16,7 +16,7 @@ pub fn merge(plant: Plant, history: History) -> View {
   for at, id in order {
     invariant replays_to(view, plant, history, order[..at])
 
-    view.add(history.record(id), history.rivals.get(id))
+    view.add(plant, history.record(id), history.rivals.get(id))
   }
 
   proof replay_is_merge(view, plant, history, order)
@@ -39,13 +39,13 @@ pub spec fn replays_to(view: View, plant: Plant, history: History, order: [Id]) 
 pub spec fn replay(plant: Plant, history: History, order: [Id]) -> View? {
   id = order.last() else return View.new(plant.wiring)
   before = try replay(plant, history, order[..order.size - 1])
-  added(before, try filed(history.chains, id), history.rivals.get(id))
+  added(before, plant, try filed(history.chains, id), history.rivals.get(id))
 }
 
 // `View.add` in a form that claims can call. To a proof, it's none if that call wouldn't return.
-pub fn added(view: View, record: Record, rival: Id?) -> View? {
+pub fn added(view: View, plant: Plant, record: Record, rival: Id?) -> View? {
   var next = view
-  next.add(record, rival)
+  next.add(plant, record, rival)
   next
 }
 
@@ -170,10 +170,13 @@ pub proof fn nothing_is_made_up(
     }
   }
 
-  // An accepted record is only blamed for the far end of a wire that it found missing.
+  // An accepted record is only blamed for the far end of a wire that it found missing, or the
+  // unseen side of an unconnected pair that it found a wire to.
   claim every side: Side {
     if view.blames(side, order[at]) and not view.set_aside.has(order[at]) {
-      record.work is :observation(observation) and displaces(observation, before.wiring, side)
+      record.work is :observation(observation)
+        and (displaces(observation, before.wiring, side)
+          or leaves_unseen(observation, plant, before.wiring, side))
     }
   }
 

@@ -74,7 +74,7 @@ fn Day.work(edit self, author: Author, work: Work, crashes: Bool) {
 fn Day.check_view(edit self, author: Author) {
   view = @crew.view(author).value
   start = [connect(0, 3), connect(3, 8), connect(1, 4), connect(4, 9)].map(step => step.connection)
-  expected = Model.new(start, all_records(@crew.history(author)))
+  expected = Model.new([3, 4, 5, 6, 7], start, all_records(@crew.history(author)))
   expect view.set_aside.map((id, reason) => (id, reason)) == expected.set_aside
   for terminal in 0..11 {
     expect view.causes(terminal) == expected.causes(terminal)

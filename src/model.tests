@@ -8,13 +8,18 @@ data Doubt { side: Side, cause: Id }
 
 // The last two lists are in the order of the merge.
 pub type Model {
+  pairs: List<Terminal>,
   pub readonly wires: List<Connection>,
   pub readonly set_aside: List<(Id, Reason)> = [],
   doubts: List<Doubt> = [],
 }
 
-pub fn Model.new(take wires: List<Connection>, records: [Record]) -> Model {
-  var model = Model { wires }
+pub fn Model.new(
+  take pairs: List<Terminal>,
+  take wires: List<Connection>,
+  records: [Record],
+) -> Model {
+  var model = Model { pairs, wires }
   for record in records.sorted_by(record => (record.seen.counts.sum(), id_of(record))) {
     rival = records.filter(other => clash(record, other)).map(other => id_of(other)).min()
     objection: Reason? = match (rival, record.work) {
@@ -69,6 +74,7 @@ fn Model.try_job(edit self, steps: [Step]) -> Reason? {
 
 fn Model.rule(edit self, ruling: Record) {
   seen = sides(ruling.work)
+  unconnected = @pairs.filter(pair => not @wires.any(wire => wire.from == pair or wire.to == pair))
   displaced = @wires.filter(wire => ends(wire).any(side => seen.has(side)))
   @wires = @wires.filter(wire => not displaced.has(wire)) + wires_of(ruling.work)
 
@@ -76,6 +82,12 @@ fn Model.rule(edit self, ruling: Record) {
   @doubts.retain(doubt => not seen.has(doubt.side) or unheard.has(doubt.cause))
   for side in displaced.flat_map(wire => ends(wire)) {
     if not seen.has(side) { @doubts.push(Doubt { side, cause: id_of(ruling) }) }
+  }
+
+  for end in wires_of(ruling.work).flat_map(wire => ends(wire)) {
+    other = Side { ..end, facing: if end.facing == :house { :exchange } else { :house } }
+    if seen.has(other) or @doubts.any(doubt => doubt.side == other) { continue }
+    if unconnected.has(end.terminal) { @doubts.push(Doubt { side: other, cause: id_of(ruling) }) }
   }
 }
 

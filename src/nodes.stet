@@ -130,7 +130,9 @@ fn Node.adopt(edit self, take record: Record) {
   // A record that knows of all the others clashes with none, and comes last in the merge.
   spec before = self
   if record.seen != @history.version() { @merged = none }
-  if edit @merged is some(merged) { merged.edit_value(view => view.add(record, none)) }
+  if edit @merged is some(merged) {
+    merged.edit_value(view => view.add(@plant.value, record, none))
+  }
 
   @history.add(record)
   proof if before.merged is some(view) and @merged is not none {

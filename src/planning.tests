@@ -18,7 +18,7 @@ test "a lone technician installs, removes, moves and swaps, and every job fits" 
   for done in 0..200 {
     :job(steps) = town.pick_task(view, edit rng) else continue
     shapes.add((steps[0].action, steps.size))
-    view.add(written(ann, [done], :job(steps)), none)
+    view.add(town.plant, written(ann, [done], :job(steps)), none)
   }
 
   expect view.set_aside.is_empty()

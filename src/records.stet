@@ -86,6 +86,16 @@ pub fn Observation.findings(self) -> List<Finding> {
   findings
 }
 
+// The unseen side of each terminal that a wire was followed to. A ring of two has none.
+pub fn Observation.sides_beyond(self) -> List<Side> {
+  if @from == @to { return [] }
+
+  var sides = List<Side>()
+  if @from is some(terminal) { sides.push(Side { terminal, facing: :exchange }) }
+  if @to is some(terminal) { sides.push(Side { terminal, facing: :house }) }
+  sides
+}
+
 pub spec fn Observation.reports_on(self, side: Side) -> Bool {
   side.terminal == @terminal or side.terminal == if side.facing == :house { @from } else { @to }
 }

@@ -1,5 +1,6 @@
 // What a technician sees, and how each record changes it: the accepted wiring, the records that
 // were set aside, and the sides that those leave in doubt.
+import ./plant { Plant }
 import ./records { Finding, Id, Observation, Rank, Record, Version, Work }
 import ./wiring { Side, Step, Terminal, Wiring }
 
@@ -113,7 +114,7 @@ fn View.latest_cause(self, terminal: Terminal) -> Id {
 }
 
 // Merges the next record. `rival` is one that it clashes with, if there's any.
-pub fn View.add(edit self, record: Record, rival: Id?) {
+pub fn View.add(edit self, plant: Plant, record: Record, rival: Id?) {
   require not @set_aside.has(record.id())
   spec is_accepted = rival is none
     and if record.work is :job(steps) { (old self).has_room_for(steps) } else { true }
@@ -157,7 +158,7 @@ pub fn View.add(edit self, record: Record, rival: Id?) {
 
   // An observation that's accepted is a ruling on each side that it reports on.
   claim if is_accepted and record.work is :observation(observation) {
-    @follows_ruling(old self, observation, record.seen, record.id())
+    @follows_ruling(old self, plant, observation, record.seen, record.id())
   }
 
   // Nothing else lifts a doubt.
@@ -173,7 +174,7 @@ pub fn View.add(edit self, record: Record, rival: Id?) {
       if @objection(steps) is some(reason) { return @put_aside(record, reason) }
       if @wiring.apply(steps) is not none { panic("a job that nothing objects to fits") }
     }
-    :observation(observation) => @rule(observation, record.seen, record.rank())
+    :observation(observation) => @rule(plant, observation, record.seen, record.rank())
   }
 }
 
@@ -181,10 +182,12 @@ pub fn View.add(edit self, record: Record, rival: Id?) {
 // - A side that it reports on holds what was found there. It's only in doubt for the set-aside
 //   records that the author hadn't heard of.
 // - The far end of a wire that it displaces is bare, and in doubt.
+// - The other side of an unconnected pair that it reaches is put in doubt, unless it's so already.
 // - Every other side is as it was.
 pub spec fn View.follows_ruling(
   self,
   before: View,
+  plant: Plant,
   observation: Observation,
   seen: Version,
   ruling: Id,
@@ -207,6 +210,9 @@ pub spec fn View.follows_ruling(
           } else {
             before.blames(side, id)
               or (id == ruling and displaces(observation, before.wiring, side))
+              or (id == ruling
+                and leaves_unseen(observation, plant, before.wiring, side)
+                and not before.doubts.has(side))
           }
       }
     }
@@ -219,10 +225,25 @@ pub spec fn displaces(observation: Observation, wiring: Wiring, side: Side) -> B
     and (observation.reports_on(wire.start()) or observation.reports_on(wire.end()))
 }
 
+// Whether nobody looked at this side, but a wire was found on the other side of the same pair,
+// which was thought to be unconnected.
+pub spec fn leaves_unseen(
+  observation: Observation,
+  plant: Plant,
+  wiring: Wiring,
+  side: Side,
+) -> Bool {
+  not observation.reports_on(side)
+    and (observation.from == side.terminal or observation.to == side.terminal)
+    and plant.roles.get(side.terminal) == :pair
+    and wiring.at(Side { terminal: side.terminal, facing: :exchange }) is none
+    and wiring.at(Side { terminal: side.terminal, facing: :house }) is none
+}
+
 // Takes an observation as the truth about the sides that it reports on.
-fn View.rule(edit self, observation: Observation, seen: Version, rank: Rank) {
+fn View.rule(edit self, plant: Plant, observation: Observation, seen: Version, rank: Rank) {
   proved require not @set_aside.has(rank.id)
-  claim @follows_ruling(old self, observation, seen, rank.id)
+  claim @follows_ruling(old self, plant, observation, seen, rank.id)
   claim every side, _ in old @doubts { @doubts.has(side) or observation.reports_on(side) }
   claim identical(@set_aside, old @set_aside)
 
@@ -240,6 +261,7 @@ fn View.rule(edit self, observation: Observation, seen: Version, rank: Rank) {
     }
   }
 
+  doubt_unseen_sides(edit @doubts, plant, @wiring, observation, rank)
   doubt_surprises(edit @doubts, @wiring, findings, rank)
   spec doubted = @doubts
   for at, finding in findings {
@@ -256,6 +278,20 @@ fn View.rule(edit self, observation: Observation, seen: Version, rank: Rank) {
   }
 
   rewire(edit @wiring, observation)
+}
+
+// If nobody recorded the wire to a pair, there may be another that goes on from it.
+fn doubt_unseen_sides(
+  edit doubts: Map<Side, Causes>,
+  plant: Plant,
+  wiring: Wiring,
+  observation: Observation,
+  cause: Rank,
+) {
+  for side in observation.sides_beyond() {
+    is_unconnected_pair = plant.roles[side.terminal] == :pair and wiring.is_bare(side.terminal)
+    if is_unconnected_pair and not doubts.has(side) { cast_doubt(edit doubts, side, cause) }
+  }
 }
 
 // Whether the side is an end of a wire that wasn't where the finding looked for it.

@@ -154,3 +154,33 @@ test "a job that's set aside for a displaced wire comes back if that observation
   expect view.set_aside.keys() == [first_of(ann), Id { author: bob, index: 1 }]
   expect view.wiring.is_bare(6) and view.disputed() == [0, 2]
 }
+
+test "a job that names a pair with an unseen side is set aside" {
+  view = merged([
+    written(ann, [0, 0, 0], found(none, 4, 5)),
+    written(bob, [1, 0, 0], :job([each(connect(5, 8), disconnect(4, 5))])),
+  ])
+  expect view.set_aside[first_of(bob)] == :depends_on(first_of(ann), 5)
+  expect view.set_aside.size == 1 and not view.wiring.is_bare(5)
+}
+
+test "an unseen side that's in doubt already gains no cause" {
+  view = merged(rival_moves() + [written(cy, [1, 1, 0], found(none, 0, 4))])
+  expect view.causes(4) == [first_of(ann), first_of(bob)]
+}
+
+test "a pair counts as connected even if the observation displaces its only wire" {
+  view = merged([
+    written(ann, [0, 0, 0], :job([connect(4, 5)])),
+    written(ann, [1, 0, 0], found(none, 8, 5)),
+  ])
+  expect view.disputed() == [4]
+}
+
+test "a wire to an unconnected number or house raises no doubt" {
+  view = merged([
+    written(ann, [0, 0, 0], :job([disconnect(0, 2), disconnect(2, 6)])),
+    written(ann, [1, 0, 0], found(0, 4, 6)),
+  ])
+  expect view.disputed() == []
+}
