@@ -55,6 +55,20 @@ type Habits = careful | careless
 
 data Day { crew: Crew, copper: Copper, confirmed: Map<Id, Work> }
 
+fn Day.new(seed: Int) -> Day {
+  conditions = Conditions {
+    seed,
+    faults: Faults { loss: 30, repeats: 20, max_delay: 3 },
+    crashes: 5,
+  }
+
+  Day {
+    crew: Crew.new(3, district(), conditions),
+    copper: Copper.new(district()),
+    confirmed: Map(),
+  }
+}
+
 fn Day.work(edit self, author: Author, work: Work, crashes: Bool) {
   survivor: Id? = (if crashes {
     @crew.write_and_crash(author, work)
@@ -92,17 +106,7 @@ fn any_day(seed: Int, habits: Habits) -> Day {
 // Ends with everybody in sync.
 fn watch_day(seed: Int, habits: Habits, after_visit: fn(edit Day)) -> Day {
   var rng = random.new(seed)
-  conditions = Conditions {
-    seed,
-    faults: Faults { loss: 30, repeats: 20, max_delay: 3 },
-    crashes: 5,
-  }
-
-  var day = Day {
-    crew: Crew.new(3, district(), conditions),
-    copper: Copper.new(district()),
-    confirmed: Map(),
-  }
+  var day = Day.new(seed)
 
   // Some days are quiet and well connected, and on others nearly everything clashes.
   ticks_between = rng.between(1, 20)
@@ -174,6 +178,41 @@ test "one round of the terminals settles every dispute" (seed: Int) {
 
   view = day.crew.view(0).value
   expect view.doubts.is_empty() and day.copper.find_mistake(view) is none
+}
+
+// Each round's list is shared out among the crew, who work at the same time and then sync.
+// No terminal may be listed again after its visit, so the rounds end.
+fn Day.inspect_until_settled(edit self, seed: Int) {
+  var rng = random.new(seed), visited = Set<Terminal>()
+  loop {
+    @crew.sync(@crew.everybody())
+    listed = tracing.to_inspect(district(), @crew.view(0).value)
+    if listed.is_empty() { return }
+
+    for terminal in listed {
+      expect not visited.has(terminal)
+      visited.add(terminal)
+      @work(rng.below(3), :observation(@copper.observe(terminal)), false)
+    }
+  }
+}
+
+test "inspecting whatever is listed ends with nothing in doubt" (seed: Int) {
+  var day = any_day(seed, each(Habits.all))
+  day.inspect_until_settled(seed)
+  for author in day.crew.everybody() {
+    expect day.crew.view(author).doubts.is_empty()
+    day.check_view(author)
+  }
+}
+
+test "one look anywhere on an unrecorded line leads inspectors to all of it" (seed: Int) {
+  var day = Day.new(seed)
+  day.copper.perform([connect(2, 6), connect(6, 5), connect(5, 7), connect(7, 10)])
+  day.work(0, :observation(day.copper.observe(each(2, 6, 5, 7, 10))), false)
+
+  day.inspect_until_settled(seed)
+  expect day.copper.find_mistake(day.crew.view(0).value) is none
 }
 
 fn all_records(history: History) -> List<Record> { history.chains.flat_map(chain => chain) }

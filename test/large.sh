@@ -13,6 +13,17 @@ awk 'BEGIN {
 test "$(grep -c '^  certain ' out)" = 49999
 test "$(grep -c '^  uncertain ' out)" = 1
 
+# Ann follows an unrecorded line through 100,000 pairs, and stops one look short of its end.
+awk 'BEGIN {
+  print "technicians ann bob\nexchange p0"
+  for (i = 1; i <= 100000; i++) printf "pairs p%d\n", i
+  for (i = 1; i < 100000; i++) printf "observe ann p%d from p%d to p%d\n", i, i - 1, i + 1
+  print "sync\nshow bob"
+}' > script
+"$PROGRAM" run script > out
+grep -q '^  uncertain  p0 > p1 > .* > p99999 > p100000? > (open)$' out
+test "$(grep ' because of ' out)" = '  p100000  because of ann#99999'
+
 # Each of these exits with 1 unless its own checks pass.
 for options in \
   '--lines 1000 --visits 1000 --technicians 8' \
