@@ -88,6 +88,10 @@ pub fn Observation.findings(self) -> List<Finding> {
 
 // The unseen side of each terminal that a wire was followed to. A ring of two has none.
 pub fn Observation.sides_beyond(self) -> List<Side> {
+  claim every side: Side {
+    result.has(side) == ((@from == side.terminal or @to == side.terminal) and not @reports_on(side))
+  }
+
   if @from == @to { return [] }
 
   var sides = List<Side>()

@@ -261,6 +261,8 @@ fn View.rule(edit self, plant: Plant, observation: Observation, seen: Version, r
     }
   }
 
+  prove every side, causes in @doubts { @blames(side, causes[0].id) }
+
   doubt_unseen_sides(edit @doubts, plant, @wiring, observation, rank)
   doubt_surprises(edit @doubts, @wiring, findings, rank)
   spec doubted = @doubts
@@ -288,7 +290,32 @@ fn doubt_unseen_sides(
   observation: Observation,
   cause: Rank,
 ) {
-  for side in observation.sides_beyond() {
+  claim every side: Side {
+    every id: Id {
+      lists_cause(doubts, side, id)
+        == (lists_cause(old doubts, side, id)
+          or (id == cause.id
+            and leaves_unseen(observation, plant, wiring, side)
+            and not (old doubts).has(side)))
+    }
+  }
+
+  sides = observation.sides_beyond()
+  for at, side in sides {
+    invariant every other: Side {
+      doubts.has(other)
+        == ((old doubts).has(other)
+          or (sides[..at].has(other) and leaves_unseen(observation, plant, wiring, other)))
+    }
+
+    invariant every other: Side {
+      every id: Id {
+        lists_cause(doubts, other, id)
+          == (lists_cause(old doubts, other, id)
+            or (id == cause.id and doubts.has(other) and not (old doubts).has(other)))
+      }
+    }
+
     is_unconnected_pair = plant.roles[side.terminal] == :pair and wiring.is_bare(side.terminal)
     if is_unconnected_pair and not doubts.has(side) { cast_doubt(edit doubts, side, cause) }
   }
