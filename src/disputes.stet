@@ -151,3 +151,28 @@ proof fn sharing_a_terminal(history: History, job: Id, other: Id, terminal: Term
     or had(history.chains, other, job)
     or (clash(history.chains, job, other) and clash(history.chains, other, job))
 }
+
+proof fn unseen_so_far(
+  view: View,
+  plant: Plant,
+  history: History,
+  order: [Id],
+  count: Int,
+  at: Int,
+  before: View,
+  side: Side,
+) {
+  require is_order(history.chains, order), 0 <= at < count <= order.size
+  require replays_to(view, plant, history, order[..count])
+  require replays_to(before, plant, history, order[..at])
+  require not is_job(history, order[at]), not view.set_aside.has(order[at])
+  require names(history, order[at], side.terminal)
+  require plant.roles.get(side.terminal) == :pair, before.wiring.is_bare(side.terminal)
+  require every later in at..count { not sees(view, history, order[later], side) }
+
+  claim view.doubts.has(side)
+
+  if count > at + 1 and replay(plant, history, order[..count - 1]) is some(previous) {
+    unseen_so_far(previous, plant, history, order, count - 1, at, before, side)
+  }
+}

@@ -244,3 +244,35 @@ pub proof fn claimed_twice_is_not_trusted(
     in_doubt_until_ruled_on(view, plant, history, later, side)
   }
 }
+
+// If an accepted observation finds a wire to a pair that the records had unconnected, nobody is
+// told to trust that pair while it has a side that neither this nor a later accepted one has seen.
+pub proof fn unrecorded_wire_is_not_trusted(
+  view: View,
+  plant: Plant,
+  history: History,
+  order: [Id],
+  at: Int,
+  before: View,
+  side: Side,
+) {
+  require is_order(history.chains, order), replays_to(view, plant, history, order)
+  require 0 <= at < order.size, replays_to(before, plant, history, order[..at])
+  require not is_job(history, order[at]), not view.set_aside.has(order[at])
+  require names(history, order[at], side.terminal)
+  require plant.roles.get(side.terminal) == :pair, before.wiring.is_bare(side.terminal)
+  require every later in at..order.size { not sees(view, history, order[later], side) }
+
+  claim not tracing.spares(plant, view).has(side.terminal)
+  claim tracing.to_inspect(plant, view).has(side.terminal)
+  claim every line in tracing.lines(plant, view) {
+    if line.route.has(side.terminal) { line.is_uncertain }
+  }
+
+  unseen_so_far(view, plant, history, order, order.size, at, before, side)
+}
+
+// Whether `look` is an accepted observation of the side.
+pub spec fn sees(view: View, history: History, look: Id, side: Side) -> Bool {
+  not is_job(history, look) and touches(history, look, side) and not view.set_aside.has(look)
+}
