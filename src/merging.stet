@@ -3,10 +3,10 @@ part convergence, disputes
 
 import ./history as histories { History, clash, filed, had, is_order, is_version_of, ranks_below }
 import ./plant { Plant }
-import ./records { Id, Record }
+import ./records { Id, Observation, Record }
 import ./tracing
 import ./views { View, displaces, leaves_unseen }
-import ./wiring { Side, Terminal }
+import ./wiring { Side, Terminal, Wiring }
 
 pub fn merge(plant: Plant, history: History) -> View {
   claim is_merge(result, plant, history)
@@ -275,4 +275,38 @@ pub proof fn unrecorded_wire_is_not_trusted(
 // Whether `look` is an accepted observation of the side.
 pub spec fn sees(view: View, history: History, look: Id, side: Side) -> Bool {
   not is_job(history, look) and touches(history, look, side) and not view.set_aside.has(look)
+}
+
+// Why inspections come to an end: no terminal needs two visits. `look` is an accepted observation
+// that's true of the `real` wires, by somebody who had every set-aside record.
+pub proof fn one_visit_is_enough(
+  view: View,
+  plant: Plant,
+  real: Wiring,
+  look: Record,
+  observation: Observation,
+  next: View,
+) {
+  require look.work == :observation(observation), identical(added(view, plant, look, none), next)
+  require every side: Side {
+    if observation.reports_on(side) { observation.found_on(side) == real.at(side) }
+  }
+
+  require every id, _ in view.set_aside { look.seen.has(id) }
+
+  claim is_settled(next, real, observation.terminal)
+  claim every terminal: Terminal {
+    if is_settled(view, real, terminal) { is_settled(next, real, terminal) }
+  }
+
+  prove every side, causes in next.doubts { next.blames(side, causes[0].id) }
+}
+
+// Whether the terminal is undisputed, and the view has both of its sides right.
+pub spec fn is_settled(view: View, real: Wiring, terminal: Terminal) -> Bool {
+  every side: Side {
+    if side.terminal == terminal {
+      not view.doubts.has(side) and view.wiring.at(side) == real.at(side)
+    }
+  }
 }
