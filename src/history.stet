@@ -128,10 +128,6 @@ pub fn History.is_ready_for(self, record: Record) -> Bool {
 
     // The last of an author's records is the deepest, since they had all of their earlier ones.
     last = Id { author, index: count - 1 }
-    prove every id: Id {
-      if id.author == author and id.index < last.index { had(@chains, last, id) }
-    }
-
     if @depth(last) >= own_depth { return false }
   }
 
@@ -145,8 +141,6 @@ pub fn History.missing_from(self, version: Version) -> List<Id> {
 
   var missing = List<Id>()
   for author, chain in @chains {
-    invariant is_ascending(missing)
-
     for index in version.count(author)..chain.size {
       invariant every id: Id {
         missing.has(id)

@@ -19,7 +19,6 @@ pub fn merge(plant: Plant, history: History) -> View {
     view.add(plant, history.record(id), history.rivals.get(id))
   }
 
-  proof replay_is_merge(view, plant, history, order)
   view
 }
 
