@@ -44,6 +44,15 @@ have to come before the others.
 | `crash during job ...`, `crash during observe ...` | does that in the middle of the save |
 | `show WHO` | prints what that technician sees |
 
+## A wire that nobody recorded
+If an observation finds a wire to a pair that the records had unconnected, the wire is accepted, and
+the pair is disputed until somebody has seen its other side. So `observe ann 0101 from nothing to
+elm/1` gives `uncertain  0101 > elm/1? > (open)`, and lists elm/1 to inspect. If that look leads on
+to another unconnected pair, that one is listed in turn.
+
+This has a limit. The records for the other side of a connected pair are trusted, and pairs further
+along stay spare until a look reaches them.
+
 ## What's proved
 Each proof is about the calls that return. None says that the program can't panic or run forever.
 
@@ -54,7 +63,12 @@ As one record is merged:
   nothing, uses no disputed terminal and fits the wiring (src/views.stet).
 - The sides that an accepted observation reports on hold what it found. They only stay in doubt for
   set-aside records that its author didn't have. The far end of a wire that it displaces becomes
-  bare and disputed, and every other side is as it was. Nothing else lifts a doubt (src/views.stet).
+  bare and disputed. If it finds a wire to an unconnected pair, it puts the pair's unseen side in
+  doubt, unless that's in doubt already. Every other side is as it was. Nothing else lifts a doubt
+  (src/views.stet).
+- A correct, accepted observation, by somebody who had every set-aside record, leaves its terminal
+  undisputed and matching the real wires. Every terminal that was so already stays so
+  (src/merging.stet). That's why rounds of inspection end, but whole rounds are only tested.
 
 Of the whole merge (src/merging.stet):
 - A node finds every clash among its records, and makes none up. It takes and merges each record
@@ -65,9 +79,12 @@ Of the whole merge (src/merging.stet):
   unless its author also had such a ruling on each side which that record touched there.
 - A record is only set aside if it clashes, or is a job that uses a disputed terminal or doesn't fit
   when its turn comes. The reason that's given is true. Every doubt comes from a set-aside record's
-  own sides, or from a displaced wire.
+  own sides, from a displaced wire, or from a wire that was found on an unconnected pair.
 - If two jobs name one terminal, and neither author had the other's, it isn't spare, it's listed for
   inspection and its lines are uncertain, at least until somebody who had both has looked.
+- If an accepted observation finds a wire to a pair that had no accepted connection when its turn
+  came, the pair isn't spare, it's listed for inspection and its lines are uncertain, until that
+  observation or an accepted one that's merged later has reported on its other side.
 - Nodes with the same records have the same view (src/convergence.stet).
 - All of that holds of every view that a node gives, including one that it made by extending its
   last merge (src/nodes.stet, src/crews.stet).
@@ -94,8 +111,8 @@ src/merging.tests tries these on generated days, and `simulate` checks the first
   reading a journal back.
 - After a full sync, certain lines and spare pairs match the real wires, if all work was recorded
   and every observation was right.
-- Inspecting the terminals settles every dispute, even after mistaken observations and unrecorded
-  work.
+- Correctly inspecting whatever is listed, round after round, ends with nothing left to inspect,
+  even after mistaken observations and unrecorded work, and with several inspectors at once.
 - After each visit, every device shows what a plain model of the rules does (src/model.tests). It's
   this, and not a proof, that checks that a dispute's causes are in order, and that a dependent job
   is reported with the latest.
@@ -104,7 +121,7 @@ src/merging.tests tries these on generated days, and `simulate` checks the first
 
 The proofs start from a node's records, so they don't say which jobs a device refuses to record, or
 that a script's job is read as it was written. Those are only tested, as are the rest of a report's
-wording and that a trace ends.
+wording, which names are refused, and that a trace ends.
 
 ## Size
 Everything is in memory. A script of 100,000 jobs by one technician takes about 2 s and 270 MB. Time
