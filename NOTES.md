@@ -18,6 +18,10 @@ None.
    listed to inspect, and any line through it is uncertain, until somebody has seen its other side.
 9. Correctly inspecting whatever is listed, round after round, always ends with nothing left to
    inspect.
+10. Once everybody has synced, a number that has a house and no trouble really reaches that house,
+    and one that's called cut off or crossed really is, on the same conditions as rule 5.
+11. No house belongs to two numbers, and no order is overridden by somebody who hadn't heard of it.
+12. Technicians who have the same records see the same troubles.
 
 ## Other rules
 - Two jobs clash if they name the same terminal, and neither author knew of the other's. That
@@ -53,10 +57,24 @@ None.
   that's merged afterward and reports on that side, even one that finds it bare, or whose author
   hadn't heard. Seeing only the first wire again settles nothing.
 - Records are merged in order of how many their authors had, and then as the technicians are listed.
+  Orders count, like any other record.
 - A record that clashes with several is reported with just one: the earliest by the technician who
   was listed first.
 - A line that stops short of a house is `(open)`, and can still be certain. Pairs may be joined in a
   ring, which is on no line and isn't spare.
+- An order touches no wire. It may name disputed terminals, never clashes, is never set aside, and
+  casts or settles no doubt. The merge never sets a job aside over one.
+- An order stands until there's another for the same number whose author had it. Everybody has the
+  `serves` lines, so any order for a number replaces its `serves` line. `wired` implies no order.
+- A number is contested if its standing orders disagree, counting `nothing`, or if one names a house
+  that another number's standing order names too. Nobody wins. Otherwise its house is the one that
+  they name, if any.
+- A device refuses an order for a house which it shows in another number's standing order, contested
+  or not. So before two numbers can trade houses, one has to be ordered to `nothing`.
+- A device refuses a job if a number that it shows reaching its house, even uncertainly, wouldn't
+  once the whole job is done. The other reasons to refuse a job come first. Contested numbers aren't
+  protected, and observations are never refused.
+- If a refusal could name several numbers, it names the first on the `exchange` lines.
 - A crash during a save keeps all of the record or none, as the seed decides. In `simulate`, a
   technician only touches the wires once the device shows the record, and `--crashes` is also the
   chance of a crash during each save. So at 100, a day records next to nothing.
