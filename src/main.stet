@@ -19,7 +19,7 @@ data Options {
 }
 
 type Command =
-  | run(script: cli.FileOrDash)  // play a script of jobs, observations, syncs and crashes
+  | run(script: cli.FileOrDash)  // play a script of jobs, observations, orders, syncs and crashes
   | simulate(Plan)               // make up a day's work, and check the merge against the real wires
 
 Options is cli.Cli {

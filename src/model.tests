@@ -29,6 +29,7 @@ pub fn Model.new(
         model.rule(record)
         none
       }
+      (none, :order(_)) => none
     }
 
     model.set_aside.push((id_of(record), objection else continue))
@@ -120,6 +121,7 @@ fn wires_of(work: Work) -> List<Connection> {
       if seen.to is some(to) { wires.push(Connection { from: seen.terminal, to }) }
       wires
     }
+    :order(_) => []
   }
 }
 

@@ -1,5 +1,6 @@
 // The terminals of a district, and how they were wired before anybody recorded any work. Every
 // technician starts with the same plant.
+import ./records { ServiceOrder }
 import ./wiring { Connection, Step, Terminal, Wiring }
 
 // A line starts at the exchange, passes through pairs in cabinets, and ends at a house.
@@ -12,6 +13,8 @@ pub type PlantError =
   | past_a_house(Text)
   | into_the_exchange(Text)
   | side_in_use(from: Text, to: Text)
+  | not_a_number(Text)
+  | not_a_house(Text)
 
 pub PlantError is Shown {
   fn text(self) -> Text {
@@ -22,6 +25,8 @@ pub PlantError is Shown {
       :past_a_house(name) => "{name} is a house, so a line can't go on from it"
       :into_the_exchange(name) => "{name} is at the exchange, so a line can't lead to it"
       :side_in_use(from, to) => "{from} can't be wired to {to}, as one of those sides is in use"
+      :not_a_number(name) => "{name} isn't a number at the exchange"
+      :not_a_house(name) => "{name} isn't a house"
     }
   }
 }
@@ -79,4 +84,11 @@ pub fn Plant.wire(edit self, route: [Terminal]) {
   if @wiring.apply(@steps(:connect, route)) is some(Step { connection, .. }) {
     fail PlantError.side_in_use(@name(connection.from), @name(connection.to))
   }
+}
+
+// Returns an order, if its terminals are a number and a house.
+pub fn Plant.order(self, number: Terminal, house: Terminal?) -> ServiceOrder {
+  if @roles[number] != :exchange { fail PlantError.not_a_number(@name(number)) }
+  if house is some(end) and @roles[end] != :house { fail PlantError.not_a_house(@name(end)) }
+  ServiceOrder { number, house }
 }

@@ -24,7 +24,10 @@ pub spec fn Version.total(self) -> Int { @counts.sum() }
 pub data Observation { terminal: Terminal, from: Terminal?, to: Terminal? }
   where from != terminal and to != terminal
 
-pub type Work = job(List<Step>) | observation(Observation)
+// Says which house a number should reach, or that it should reach none.
+pub data ServiceOrder { number: Terminal, house: Terminal? }
+
+pub type Work = job(List<Step>) | observation(Observation) | order(ServiceOrder)
 
 // `seen` is all that the author had when they wrote it.
 pub data Record { author: Author, seen: Version, work: Work }
@@ -124,6 +127,7 @@ pub spec fn Work.touches(self, side: Side) -> Bool {
   match self {
     :job(steps) => any step in steps { step.connection.uses_side(side) }
     :observation(observation) => observation.reports_on(side)
+    :order(_) => false
   }
 }
 
@@ -132,6 +136,7 @@ pub fn Work.sides(self) -> List<Side> {
   match self {
     :job(steps) => steps.flat_map(step => [step.connection.start(), step.connection.end()])
     :observation(observation) => observation.findings().map(finding => finding.side)
+    :order(_) => []
   }
 }
 
@@ -145,6 +150,7 @@ pub proof fn sides_are_those_touched(work: Work) {
   claim every side: Side { work.sides().has(side) == work.touches(side) }
 }
 
+// An order is about no wire, so its number and its house don't count here.
 pub fn Work.names(self, terminal: Terminal) -> Bool {
   claim result
     == (@touches(Side { terminal, facing: :exchange })
@@ -154,6 +160,7 @@ pub fn Work.names(self, terminal: Terminal) -> Bool {
     :job(steps) =>
       steps.any(step => step.connection.from == terminal or step.connection.to == terminal)
     :observation(seen) => seen.terminal == terminal or seen.from == terminal or seen.to == terminal
+    :order(_) => false
   }
 }
 
@@ -162,6 +169,7 @@ pub fn Work.conflicts_with(self, other: Work) -> Bool {
   claim result == (@overlaps(other) or other.overlaps(self) or @contradicts(other))
 
   match (self, other) {
+    (:order(_), _) | (_, :order(_)) => false
     (:job(steps), _) => any_names(steps, other)
     (_, :job(steps)) => any_names(steps, self)
     (:observation(a), :observation(b)) => a.disagrees_with(b)

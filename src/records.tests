@@ -1,4 +1,4 @@
-import ./samples { connect, disconnect, found }
+import ./samples { connect, disconnect, found, ordered }
 
 fn conflict(a: Work, b: Work) -> Bool {
   expect a.conflicts_with(b) == b.conflicts_with(a)
@@ -26,4 +26,10 @@ test "observations only conflict if they disagree about a side" {
   expect conflict(found(0, 2, 4), found(1, 2, 4))
   expect conflict(found(0, 2, 4), found(none, 4, none))
   expect conflict(found(0, 2, none), found(0, 3, none))
+}
+
+test "an order conflicts with nothing" (other: Work) {
+  for work in [other, :job([connect(0, 8)]), found(0, 8, none), ordered(0, 9), ordered(1, 8)] {
+    expect not conflict(ordered(0, 8), work)
+  }
 }

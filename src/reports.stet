@@ -8,7 +8,7 @@ import ./tracing { Line }
 import ./views { Reason, View }
 import ./wiring { Step, Terminal }
 
-// The word for the far end of a bare side, in scripts and in reports.
+// The word for the far end of a bare side, or for no house, in scripts and in reports.
 pub const nothing = "nothing"
 
 // What a report puts between the stops of a route, and after one that ends short of a house.
@@ -29,6 +29,7 @@ pub fn District.work_text(self, work: Work) -> Text {
     :job(steps) => @steps_text(steps)
     :observation(seen) =>
       "observe {@plant.name(seen.terminal)} from {@end_text(seen.from)} to {@end_text(seen.to)}"
+    :order(order) => "order {@plant.name(order.number)} to {@end_text(order.house)}"
   }
 }
 

@@ -1,7 +1,7 @@
 // Short ways to write work and records in tests.
 import ./history { History }
 import ./plant { Plant }
-import ./records { Author, Id, Observation, Record, Version, Work }
+import ./records { Author, Id, Observation, Record, ServiceOrder, Version, Work }
 import ./wiring { Connection, Step, Terminal, Wiring }
 
 pub const ann: Author = 0
@@ -18,6 +18,10 @@ pub fn disconnect(from: Terminal, to: Terminal) -> Step {
 
 pub fn found(from: Terminal?, terminal: Terminal, to: Terminal?) -> Work {
   :observation(Observation { terminal, from, to })
+}
+
+pub fn ordered(number: Terminal, house: Terminal?) -> Work {
+  :order(ServiceOrder { number, house })
 }
 
 pub fn written(author: Author, seen: [Size], work: Work) -> Record {

@@ -91,9 +91,9 @@ fn check_name(name: Str) {
 
 fn read_event(district: District, words: [Str]) -> Event {
   match words {
-    ["job" | "observe", name, ..] =>
+    ["job" | "observe" | "order", name, ..] =>
       :write(find_technician(district, name), read_work(district.plant, words))
-    ["crash", "during", "job" | "observe", name, ..] => {
+    ["crash", "during", "job" | "observe" | "order", name, ..] => {
       :write_and_crash(find_technician(district, name), read_work(district.plant, words[2..]))
     }
     ["sync"] => :sync(List.filled_by(district.technicians.size, author => author))
@@ -112,9 +112,10 @@ table expected_after(first_word: Str) -> Str {
   "technicians" or "exchange" or "pairs" or "houses" => "expected at least one name"
   "job"     => "expected job WHO connect|disconnect ROUTE, ..."
   "observe" => "expected observe WHO TERMINAL from TERMINAL|nothing to TERMINAL|nothing"
-  "crash"   => "expected crash WHO, or crash during and then a job or an observation"
+  "order"   => "expected order WHO NUMBER to HOUSE|nothing"
+  "crash"   => "expected crash WHO, or crash during and then a job, an observation or an order"
   "show"    => "expected show WHO"
-  else      => "expected technicians, exchange, pairs, houses, wired, job, observe, sync, crash or show"
+  else      => "expected technicians, exchange, pairs, houses, wired, job, observe, order, sync, crash or show"
 }
 
 fn find_technician(district: District, name: Str) -> Author {
@@ -128,7 +129,10 @@ fn read_work(plant: Plant, words: [Str]) -> Work {
       :job(words[2..].split_where(word => word == ",").flat_map(part => read_steps(plant, part)))
     ["observe", _, name, "from", from, "to", to] =>
       :observation(read_observation(plant, from, name, to))
-    else => fail Mistake { message: expected_after("observe") }
+    ["order", _, number, "to", house] => :order(
+      plant.order(plant.find(number), if house == nothing { none } else { plant.find(house) })
+    )
+    else => fail Mistake { message: expected_after(words[0]) }
   }
 }
 

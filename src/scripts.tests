@@ -1,4 +1,4 @@
-import ./samples { ann, bob, connect, disconnect, found }
+import ./samples { ann, bob, connect, disconnect, found, ordered }
 
 const street = """
   technicians ann bob  # Comments and blank lines are skipped.
@@ -16,6 +16,8 @@ test "every kind of line is read" {
       job ann disconnect 0101 elm/1 mill, connect 0101 elm/2 mill
       observe bob elm/2 from 0101 to nothing
       crash during job bob connect elm/1 elm/2
+      order ann 0101 to mill
+      crash during order bob 0101 to nothing
       sync
       sync bob ann bob
       crash ann
@@ -29,6 +31,8 @@ test "every kind of line is read" {
     :write(ann, :job([disconnect(0, 1), disconnect(1, 3), connect(0, 2), connect(2, 3)])),
     :write(bob, found(0, 2, none)),
     :write_and_crash(bob, :job([connect(1, 2)])),
+    :write(ann, ordered(0, 3)),
+    :write_and_crash(bob, ordered(0, none)),
     :sync([ann, bob]),
     :sync([bob, ann]),
     :crash(ann),
@@ -62,6 +66,12 @@ test mistake_in {
   "job di connect elm/1 elm/2"           => "7: there's no technician named di"
   "observe ann elm/2 from elm/2 to mill" => "7: elm/2 can't be joined to itself"
   "observe ann 0101 from elm/2 to mill"  => "7: 0101 is at the exchange, so a line can't lead to it"
+  "order ann elm/1 to mill"              => "7: elm/1 isn't a number at the exchange"
+  "order ann mill to nothing"            => "7: mill isn't a number at the exchange"
+  "order ann 0101 to elm/1"              => "7: elm/1 isn't a house"
+  "crash during order ann 0101 to 0101"  => "7: 0101 isn't a house"
+  "order ann 0101 to inn"                => "7: there's no terminal named inn"
+  "order ann 0101 mill"                  => "7: expected order WHO NUMBER to HOUSE|nothing"
   "sync ann ann"                         => "7: it takes two technicians to sync"
   "show"                                 => "7: expected show WHO"
 }

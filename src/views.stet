@@ -175,6 +175,7 @@ pub fn View.add(edit self, plant: Plant, record: Record, rival: Id?) {
       if @wiring.apply(steps) is not none { panic("a job that nothing objects to fits") }
     }
     :observation(observation) => @rule(plant, observation, record.seen, record.rank())
+    :order(_) => {}
   }
 }
 

@@ -1,6 +1,8 @@
 // Terminals 0 and 1 are at the exchange, 6 and 7 are houses, and the others, up to 10, are pairs.
 import ./plant { Plant }
-import ./samples { ann, bob, connect, cy, disconnect, first_of, found, history_of, wired, written }
+import ./samples {
+  ann, bob, connect, cy, disconnect, first_of, found, history_of, ordered, wired, written,
+}
 import ./merging
 
 fn start() -> Plant {
@@ -183,4 +185,14 @@ test "a wire to an unconnected number or house raises no doubt" {
     written(ann, [1, 0, 0], found(0, 4, 6)),
   ])
   expect view.disputed() == []
+}
+
+test "an order may name disputed terminals, and changes no wire and no doubt" {
+  before = merged(rival_moves())
+  view = merged(
+    rival_moves() + [written(cy, [0, 0, 0], ordered(0, 7)), written(cy, [1, 1, 1], ordered(0, 6))]
+  )
+
+  expect view.wiring == before.wiring and view.doubts == before.doubts
+  expect view.set_aside == before.set_aside
 }
