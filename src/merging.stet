@@ -11,7 +11,7 @@ import ./wiring { Side, Terminal, Wiring }
 pub fn merge(plant: Plant, history: History) -> View {
   claim is_merge(result, plant, history)
 
-  var view = View.new(plant.wiring)
+  var view = View.new(plant)
   order = history.in_order()
   for at, id in order {
     invariant replays_to(view, plant, history, order[..at])
@@ -36,7 +36,7 @@ pub spec fn replays_to(view: View, plant: Plant, history: History, order: [Id]) 
 }
 
 pub spec fn replay(plant: Plant, history: History, order: [Id]) -> View? {
-  id = order.last() else return View.new(plant.wiring)
+  id = order.last() else return View.new(plant)
   before = try replay(plant, history, order[..order.size - 1])
   added(before, plant, try filed(history.chains, id), history.rivals.get(id))
 }

@@ -1,6 +1,7 @@
-// The terminals of a district, and how they were wired before anybody recorded any work. Every
-// technician starts with the same plant.
-import ./records { ServiceOrder }
+// The terminals of a district, and how they were wired and ordered before anybody recorded any
+// work. Every technician starts with the same plant.
+import ./orders { OrderBook }
+import ./records { ServiceOrder, Version }
 import ./wiring { Connection, Step, Terminal, Wiring }
 
 // A line starts at the exchange, passes through pairs in cabinets, and ends at a house.
@@ -15,6 +16,8 @@ pub type PlantError =
   | side_in_use(from: Text, to: Text)
   | not_a_number(Text)
   | not_a_house(Text)
+  | serves_twice(number: Text, house: Text)
+  | served_twice(house: Text, by: Text)
 
 pub PlantError is Shown {
   fn text(self) -> Text {
@@ -27,6 +30,8 @@ pub PlantError is Shown {
       :side_in_use(from, to) => "{from} can't be wired to {to}, as one of those sides is in use"
       :not_a_number(name) => "{name} isn't a number at the exchange"
       :not_a_house(name) => "{name} isn't a house"
+      :serves_twice(number, house) => "{number} already serves {house}"
+      :served_twice(house, by) => "{house} is already served by {by}"
     }
   }
 }
@@ -34,6 +39,8 @@ pub PlantError is Shown {
 pub type Plant {
   pub readonly roles: List<Role> = [],
   pub readonly wiring: Wiring = Wiring.new(),
+  // This is frozen so that each merge can start from it without a copy.
+  pub readonly orders: Frozen<OrderBook> = Frozen.of(OrderBook.new()),
   names: List<Text> = [],
   by_name: Map<Text, Terminal> = Map(),
 }
@@ -91,4 +98,18 @@ pub fn Plant.order(self, number: Terminal, house: Terminal?) -> ServiceOrder {
   if @roles[number] != :exchange { fail PlantError.not_a_number(@name(number)) }
   if house is some(end) and @roles[end] != :house { fail PlantError.not_a_house(@name(end)) }
   ServiceOrder { number, house }
+}
+
+// Adds an order that everybody starts with.
+pub fn Plant.serve(edit self, number: Terminal, house: Terminal) {
+  order = @order(number, house)
+  if @orders.house_of(number) is some(other) {
+    fail PlantError.serves_twice(@name(number), @name(other))
+  }
+
+  if @orders.competitor(number, house) is some(other) {
+    fail PlantError.served_twice(@name(house), @name(other))
+  }
+
+  @orders.edit_value(book => book.add(order, none, Version { counts: [] }))
 }

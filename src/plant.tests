@@ -27,3 +27,13 @@ test "the starting wiring can't use a side twice" {
   plant.wire([0, 1, 3])
   expect plant.wire([2, 3]) fails :side_in_use("elm/2", "mill")
 }
+
+test "a number starts out serving one house at most, and a house with one number at most" {
+  var plant = street()
+  number = plant.add("0102", :exchange)
+  house = plant.add("inn", :house)
+  plant.serve(0, 3)
+  expect plant.serve(0, house) fails :serves_twice("0101", "mill")
+  expect plant.serve(number, 3) fails :served_twice("mill", "0101")
+  expect plant.serve(number, house) succeeds
+}

@@ -53,3 +53,10 @@ pub fn district() -> Plant {
   plant.wire([1, 4, 9])
   plant
 }
+
+// The same, with 0 serving 8.
+pub fn served_district() -> Plant {
+  var plant = district()
+  plant.serve(0, 8)
+  plant
+}

@@ -41,7 +41,8 @@ fn Script.read_line(edit self, line: Str) {
   words = spaced.words().list()
   match words {
     [] => {}
-    ["technicians" | "exchange" | "pairs" | "houses" | "wired", ..] if not @events.is_empty() => {
+    ["technicians" | "exchange" | "pairs" | "houses" | "wired" | "serves", ..]
+        if not @events.is_empty() => {
       fail Mistake { message: "the district has to be described before anything happens in it" }
     }
     ["technicians", _, ..] => for name in words[1..] { add_technician(edit @district, name) }
@@ -49,6 +50,8 @@ fn Script.read_line(edit self, line: Str) {
     ["pairs", _, ..] => add_terminals(edit @district.plant, words[1..], :pair)
     ["houses", _, ..] => add_terminals(edit @district.plant, words[1..], :house)
     ["wired", ..] => @district.plant.wire(read_route(@district.plant, words[1..]))
+    ["serves", number, house] =>
+      @district.plant.serve(@district.plant.find(number), @district.plant.find(house))
     else => @events.push(read_event(@district, words))
   }
 }
@@ -110,12 +113,13 @@ fn read_event(district: District, words: [Str]) -> Event {
 
 table expected_after(first_word: Str) -> Str {
   "technicians" or "exchange" or "pairs" or "houses" => "expected at least one name"
+  "serves"  => "expected serves NUMBER HOUSE"
   "job"     => "expected job WHO connect|disconnect ROUTE, ..."
   "observe" => "expected observe WHO TERMINAL from TERMINAL|nothing to TERMINAL|nothing"
   "order"   => "expected order WHO NUMBER to HOUSE|nothing"
   "crash"   => "expected crash WHO, or crash during and then a job, an observation or an order"
   "show"    => "expected show WHO"
-  else      => "expected technicians, exchange, pairs, houses, wired, job, observe, order, sync, crash or show"
+  else      => "expected technicians, exchange, pairs, houses, wired, serves, job, observe, order, sync, crash or show"
 }
 
 fn find_technician(district: District, name: Str) -> Author {

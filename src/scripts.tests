@@ -66,6 +66,13 @@ test mistake_in {
   "job di connect elm/1 elm/2"           => "7: there's no technician named di"
   "observe ann elm/2 from elm/2 to mill" => "7: elm/2 can't be joined to itself"
   "observe ann 0101 from elm/2 to mill"  => "7: 0101 is at the exchange, so a line can't lead to it"
+  "serves 0101 mill"                     => "none"
+  "serves elm/1 mill"                    => "7: elm/1 isn't a number at the exchange"
+  "serves 0101 elm/1"                    => "7: elm/1 isn't a house"
+  "serves 0101 nothing"                  => "7: there's no terminal named nothing"
+  "serves 0101"                          => "7: expected serves NUMBER HOUSE"
+  "serves 0101 mill\nserves 0101 mill"   => "8: 0101 already serves mill"
+  "sync\nserves 0101 mill"               => "8: the district has to be described before anything happens in it"
   "order ann elm/1 to mill"              => "7: elm/1 isn't a number at the exchange"
   "order ann mill to nothing"            => "7: mill isn't a number at the exchange"
   "order ann 0101 to elm/1"              => "7: elm/1 isn't a house"

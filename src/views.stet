@@ -1,5 +1,6 @@
 // What a technician sees, and how each record changes it: the accepted wiring, the records that
-// were set aside, and the sides that those leave in doubt.
+// were set aside, the sides that those leave in doubt, and the orders that stand.
+import ./orders { OrderBook }
 import ./plant { Plant }
 import ./records { Finding, Id, Observation, Rank, Record, Version, Work }
 import ./wiring { Side, Step, Terminal, Wiring }
@@ -12,6 +13,7 @@ pub type Reason =
 
 pub type View {
   pub readonly wiring: Wiring,
+  pub readonly orders: Frozen<OrderBook>,
   pub readonly set_aside: Map<Id, Reason> = Map(),
   // The sides that nobody can vouch for, each with the records that put it in doubt.
   pub readonly doubts: Map<Side, Causes> = Map(),
@@ -19,11 +21,11 @@ pub type View {
 
 type Causes = List<Rank> where it.size > 0
 
-pub fn View.new(take wiring: Wiring) -> View {
-  claim identical(result.wiring, old wiring)
+pub fn View.new(plant: Plant) -> View {
+  claim identical(result.wiring, plant.wiring) and identical(result.orders, plant.orders)
   claim result.set_aside.is_empty() and result.doubts.is_empty()
 
-  View { wiring }
+  View { wiring: plant.wiring, orders: plant.orders }
 }
 
 pub fn View.is_disputed(self, terminal: Terminal) -> Bool {
@@ -175,7 +177,7 @@ pub fn View.add(edit self, plant: Plant, record: Record, rival: Id?) {
       if @wiring.apply(steps) is not none { panic("a job that nothing objects to fits") }
     }
     :observation(observation) => @rule(plant, observation, record.seen, record.rank())
-    :order(_) => {}
+    :order(order) => @orders.edit_value(book => book.add(order, record.id(), record.seen))
   }
 }
 
