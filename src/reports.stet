@@ -2,9 +2,11 @@
 import unicode
 import ./crews { Crew }
 import ./history { History }
+import ./orders { Standing }
 import ./plant { Plant }
 import ./records { Author, Id, Work }
 import ./tracing { Line }
+import ./troubles
 import ./views { Reason, View }
 import ./wiring { Step, Terminal }
 
@@ -75,11 +77,13 @@ pub fn District.reason_text(self, reason: Reason) -> Text {
   }
 }
 
-// The lines, the records that were set aside, the terminals to inspect and the spare pairs.
+// The lines, their troubles if there are any orders, the records that were set aside, the terminals
+// to inspect and the spare pairs.
 pub fn District.report(self, history: History, view: View) -> Text {
   lines = tracing.lines(@plant, view)
   spares = tracing.spares(@plant, view).map(terminal => @plant.name(terminal))
   section("Lines", lines.map(line => @line_row(line, view)))
+    + @troubles_section(view, lines)
     + section("Set aside", @set_aside_rows(history, view, lines))
     + section(
       "Inspect",
@@ -101,6 +105,40 @@ fn District.line_row(self, line: Line, view: View) -> List<Text> {
   )
   if @plant.roles[line.end()] != :house { stops.push(open_end) }
   [if line.is_uncertain { "uncertain" } else { "certain" }, stops.join(" {leads_to} ")]
+}
+
+fn District.troubles_section(self, view: View, lines: [Line]) -> Text {
+  if view.orders.is_empty() { return "" }
+  section("Troubles", lines.filter_map(line => @trouble_row(line, view)))
+}
+
+fn District.trouble_row(self, line: Line, view: View) -> List<Text>? {
+  number = line.route[0]
+  name = @plant.name(number)
+  match try troubles.trouble_on(@plant, view, line) {
+    :contested => [
+      "contested",
+      name,
+      view.orders.standing(number).map(order => @standing_text(order)).join(", "),
+    ]
+    :unsure(house) => ["unsure", name, "should reach {@plant.name(house)}"]
+    :cut_off(house, stop) => [
+      "cut off",
+      name,
+      "should reach {@plant.name(house)}, stops at {@plant.name(stop)}",
+    ]
+    :crossed(house, reached) => [
+      "crossed",
+      name,
+      "should reach {@plant.name(house)}, reaches {@plant.name(reached)}",
+    ]
+    :unordered(reached) => ["unordered", name, "reaches {@plant.name(reached)}"]
+  }
+}
+
+fn District.standing_text(self, order: Standing) -> Text {
+  id = order.id else return "{@end_text(order.house)} from the start"
+  "{@end_text(order.house)} by {@id_text(id)}"
 }
 
 fn District.inspect_row(self, terminal: Terminal, view: View) -> List<Text> {

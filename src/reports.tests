@@ -1,5 +1,5 @@
 import ./records { Record }
-import ./samples { ann, bob, connect, cy, disconnect, found, history_of, written }
+import ./samples { ann, bob, connect, cy, disconnect, found, history_of, ordered, written }
 import ./merging
 import ./scripts
 
@@ -59,6 +59,25 @@ test "a report says when a conflict has been settled" {
     Inspect: none
     Spare:
       elm/4 elm/5
+
+    """
+}
+
+test "a contest lists its orders as they're merged, and an uncertain line isn't called unordered" {
+  report = report_on([
+    written(ann, [0, 0, 0], :job([connect(1, 5)])),
+    written(ann, [1, 0, 0], ordered(0, 8)),
+    written(bob, [0, 0, 0], ordered(0, none)),
+    written(cy, [0, 0, 0], ordered(0, 8)),
+  ])
+
+  expect report.cut_text("Set aside:").0 == """
+    Lines:
+      certain    0101 > elm/1 > mill
+      uncertain  0102? > elm/2 > forge
+      certain    0103 > (open)
+    Troubles:
+      contested  0101  nothing by bob#1, mill by cy#1, mill by ann#2
 
     """
 }
