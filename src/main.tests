@@ -436,6 +436,131 @@ test "a line that a clash has cut is unsure, and then cut off once it's inspecte
   })
 }
 
+test "orders that disagree are contested, until somebody who had both orders again" with scenarios {
+  with_tool(() => {
+    script = """
+      technicians ann bob
+      order ann 0103 to inn
+      order ann 0101 to mill
+      order bob 0101 to nothing
+      order bob 0103 to inn
+      sync
+      show ann
+      order bob 0103 to mill
+      job bob disconnect elm/1 mill
+      order bob 0101 to mill
+      show bob
+      """
+
+    expect story("--crashes 0 run -", hamlet + script) == """
+      ann#1: order 0103 to inn
+      ann#2: order 0101 to mill
+      bob#1: order 0101 to nothing
+      bob#2: order 0103 to inn
+      in sync: ann, bob
+
+      What ann sees
+      Lines:
+        certain  0101 > elm/1 > mill
+        certain  0102 > elm/2 > forge
+        certain  0103 > (open)
+      Troubles:
+        contested  0101  nothing by bob#1, mill by ann#2
+        cut off    0103  should reach inn, stops at 0103
+      Set aside: none
+      Inspect: none
+      Spare:
+        elm/3 elm/4
+
+      bob's order is refused: mill is ordered for 0101
+      bob#3: disconnect elm/1 mill
+      bob#4: order 0101 to mill
+
+      What bob sees
+      Lines:
+        certain  0101 > elm/1 > (open)
+        certain  0102 > elm/2 > forge
+        certain  0103 > (open)
+      Troubles:
+        cut off  0101  should reach mill, stops at elm/1
+        cut off  0103  should reach inn, stops at 0103
+      Set aside: none
+      Inspect: none
+      Spare:
+        elm/3 elm/4
+
+
+      """
+  })
+}
+
+test "a house that's ordered for two numbers goes to neither, and can't be ordered again"
+    with scenarios {
+  with_tool(() => {
+    script = """
+      technicians ann bob
+      exchange 0101 0102 0103
+      pairs elm/1
+      houses mill inn
+      wired 0101 elm/1 mill
+      order ann 0101 to mill
+      show bob
+      order bob 0102 to mill
+      sync
+      order bob 0103 to mill
+      order ann 0101 to mill
+      show ann
+      order ann 0102 to inn
+      show ann
+      """
+
+    expect story("--crashes 0 run -", script) == """
+      ann#1: order 0101 to mill
+
+      What bob sees
+      Lines:
+        certain  0101 > elm/1 > mill
+        certain  0102 > (open)
+        certain  0103 > (open)
+      Set aside: none
+      Inspect: none
+      Spare: none
+
+      bob#1: order 0102 to mill
+      in sync: ann, bob
+      bob's order is refused: mill is ordered for 0101
+      ann's order is refused: mill is ordered for 0102
+
+      What ann sees
+      Lines:
+        certain  0101 > elm/1 > mill
+        certain  0102 > (open)
+        certain  0103 > (open)
+      Troubles:
+        contested  0101  mill by ann#1
+        contested  0102  mill by bob#1
+      Set aside: none
+      Inspect: none
+      Spare: none
+
+      ann#2: order 0102 to inn
+
+      What ann sees
+      Lines:
+        certain  0101 > elm/1 > mill
+        certain  0102 > (open)
+        certain  0103 > (open)
+      Troubles:
+        cut off  0102  should reach inn, stops at 0102
+      Set aside: none
+      Inspect: none
+      Spare: none
+
+
+      """
+  })
+}
+
 fn refusal(message: Str) -> CommandResult {
   CommandResult { exit_code: 2, stderr: "wirepairs: {message}\n" }
 }

@@ -9,11 +9,14 @@ import ./merging { is_merge }
 import ./plant { Plant }
 import ./records { Author, Id, Record, Version, Work }
 import ./views { Reason, View }
+import ./wiring { Terminal }
 
 pub type Message = have(Version) | record(Record)
 
-// A job that the node would have to set aside at once, and so doesn't record.
-pub data Refusal { reason: Reason }
+// Why a node doesn't record its technician's work.
+pub type Refusal =
+  | objection(Reason)  // The job would have to be set aside at once.
+  | house_taken(house: Terminal, by: Terminal)
 
 pub type Node {
   pub readonly history: History,
@@ -77,7 +80,7 @@ pub fn Node.write(edit self, work: Work, edit journal: Journal) -> Id {
     identical(@history, old @history)
   }
 
-  if work is :job(steps) and @view().objection(steps) is some(reason) { fail Refusal { reason } }
+  if @refusal(work) is some(refusal) { fail refusal }
 
   record = Record { author: @author, seen: @history.version(), work }
   id = record.id()
@@ -86,6 +89,18 @@ pub fn Node.write(edit self, work: Work, edit journal: Journal) -> Id {
   proof history.own_work_is_ready(@history, record)
   @adopt(record)
   id
+}
+
+// Only a device refuses work. The merge never sets anything aside over an order.
+fn Node.refusal(edit self, work: Work) -> Refusal? {
+  match work {
+    :job(steps) => :objection(try @view().objection(steps))
+    :observation(_) => none
+    :order(order) => {
+      house = try order.house
+      :house_taken(house, try @view().orders.competitor(order.number, house))
+    }
+  }
 }
 
 pub fn Node.greeting(self) -> Message { :have(@history.version()) }

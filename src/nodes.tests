@@ -1,5 +1,5 @@
 import ./journals { PowerCut }
-import ./samples { ann, bob, connect, cy, disconnect, district, first_of, found }
+import ./samples { ann, bob, connect, cy, disconnect, district, first_of, found, ordered }
 
 data Device { node: Node, journal: Journal }
 
@@ -46,13 +46,25 @@ test "a node passes on other people's records" {
 
 test "a job that doesn't fit, or uses a disputed pair, is refused until somebody looks" {
   var first = boot(ann), second = boot(bob)
-  expect first.write(:job([disconnect(2, 5)])) fails Refusal { reason: :misfit(_) }
+  expect first.write(:job([disconnect(2, 5)])) fails :objection(:misfit(_))
   expect first.write(:job([connect(2, 5)])) == first_of(ann)
   second.write(:job([connect(5, 10)]))
   first.pull(edit second)
-  expect first.write(:job([connect(5, 6)])) fails Refusal { reason: :depends_on(_, 5) }
+  expect first.write(:job([connect(5, 6)])) fails :objection(:depends_on(_, 5))
   first.write(found(2, 5, none))
   expect first.write(:job([connect(5, 6)])) succeeds
+}
+
+test "an order is refused for the first other number that has its house on order" {
+  var first = boot(ann), second = boot(bob)
+  first.write(ordered(2, 10))
+  second.write(ordered(1, 10))
+  expect first.write(ordered(2, 10)) succeeds
+  first.pull(edit second)
+  expect first.write(ordered(0, 10)) fails :house_taken(10, 1)
+  expect first.write(ordered(1, 10)) fails :house_taken(10, 2)
+  first.write(ordered(2, none))
+  expect first.write(ordered(1, 10)) succeeds
 }
 
 test "a crash keeps confirmed work and what it was built on, and the rest is fetched again" {

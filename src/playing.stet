@@ -1,6 +1,5 @@
 // Plays a script on a simulated crew, and tells what happens.
 import ./crews { Conditions, Crew }
-import ./nodes { Refusal }
 import ./reports { District }
 import ./scripts { Event, Script }
 
@@ -15,16 +14,14 @@ pub fn play(script: Script, conditions: Conditions) -> Text {
 fn play_event(district: District, edit crew: Crew, event: Event) -> Text {
   match event {
     :write(author, work) => {
-      id = crew.write(author, work) catch refusal {
-        return refused(district, district.technicians[author], refusal)
-      }
+      id = crew.write(author, work) catch refusal { return district.tell_refusal(author, refusal) }
 
       district.tell_record(id, work)
     }
     :write_and_crash(author, work) => {
       name = district.technicians[author]
       survivor = crew.write_and_crash(author, work) catch refusal {
-        return refused(district, name, refusal) + "{name} crashes and restarts\n"
+        return district.tell_refusal(author, refusal) + "{name} crashes and restarts\n"
       }
 
       district.tell_crash(author, work, survivor)
@@ -43,8 +40,4 @@ fn play_event(district: District, edit crew: Crew, event: Event) -> Text {
       "\nWhat {district.technicians[author]} sees\n{report}\n"
     }
   }
-}
-
-fn refused(district: District, name: Str, refusal: Refusal) -> Text {
-  "{name}'s job is refused: it {district.reason_text(refusal.reason)}\n"
 }

@@ -2,6 +2,7 @@
 import unicode
 import ./crews { Crew }
 import ./history { History }
+import ./nodes { Refusal }
 import ./orders { Standing }
 import ./plant { Plant }
 import ./records { Author, Id, Work }
@@ -65,7 +66,16 @@ pub fn District.tell_crash(self, author: Author, work: Work, survivor: Id?) -> T
   "{name} crashes while saving, but all of it is recorded\n" + @tell_record(id, work)
 }
 
-pub fn District.reason_text(self, reason: Reason) -> Text {
+pub fn District.tell_refusal(self, author: Author, refusal: Refusal) -> Text {
+  name = @technicians[author]
+  match refusal {
+    :objection(reason) => "{name}'s job is refused: it {@reason_text(reason)}\n"
+    :house_taken(house, by) =>
+      "{name}'s order is refused: {@plant.name(house)} is ordered for {@plant.name(by)}\n"
+  }
+}
+
+fn District.reason_text(self, reason: Reason) -> Text {
   match reason {
     :clashes_with(id) => "clashes with {@id_text(id)}"
     :depends_on(id, terminal) =>
