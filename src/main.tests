@@ -561,6 +561,130 @@ test "a house that's ordered for two numbers goes to neither, and can't be order
   })
 }
 
+test "a job that would cut a customer off is refused, but a move or an observation isn't"
+    with scenarios {
+  with_tool(() => {
+    script = """
+      technicians ann
+      job ann disconnect elm/2 forge, disconnect elm/1 mill, connect elm/2 mill, connect elm/1 forge
+      job ann disconnect elm/1 mill, connect elm/3 forge
+      job ann disconnect 0101 elm/1 mill, connect 0101 elm/3 mill
+      job ann disconnect 0102 elm/2 forge
+      order ann 0102 to nothing
+      job ann disconnect 0102 elm/2 forge
+      observe ann mill from nothing to nothing
+      show ann
+      """
+
+    expect story("run -", hamlet + script) == """
+      ann's job is refused: it would cut 0101 off from mill
+      ann's job is refused: it can't connect elm/3 forge, as one of those sides is in use
+      ann#1: disconnect 0101 elm/1 mill, connect 0101 elm/3 mill
+      ann's job is refused: it would cut 0102 off from forge
+      ann#2: order 0102 to nothing
+      ann#3: disconnect 0102 elm/2 forge
+      ann#4: observe mill from nothing to nothing
+
+      What ann sees
+      Lines:
+        uncertain  0101 > elm/3? > (open)
+        certain    0102 > (open)
+        certain    0103 > (open)
+      Troubles:
+        unsure  0101  should reach mill
+      Set aside: none
+      Inspect:
+        elm/3  because of ann#4
+      Spare:
+        elm/1 elm/2 elm/4
+
+
+      """
+  })
+}
+
+test "an uncertain line is protected, and a job that hadn't heard of an order is accepted"
+    with scenarios {
+  with_tool(() => {
+    script = """
+      technicians ann bob
+      exchange 0101 0102
+      pairs elm/1 elm/2 oak/1
+      houses mill forge
+      wired 0101 elm/1 oak/1 mill
+      wired 0102 elm/2 forge
+      serves 0101 mill
+      order ann 0102 to forge
+      job bob disconnect elm/2 forge
+      observe ann 0101 from nothing to elm/1
+      observe bob 0101 from nothing to nothing
+      sync
+      job ann disconnect oak/1 mill
+      show ann
+      """
+
+    expect story("--crashes 0 run -", script) == """
+      ann#1: order 0102 to forge
+      bob#1: disconnect elm/2 forge
+      ann#2: observe 0101 from nothing to elm/1
+      bob#2: observe 0101 from nothing to nothing
+      in sync: ann, bob
+      ann's job is refused: it would cut 0101 off from mill
+
+      What ann sees
+      Lines:
+        uncertain  0101? > elm/1? > oak/1 > mill
+        certain    0102 > elm/2 > (open)
+      Troubles:
+        unsure   0101  should reach mill
+        cut off  0102  should reach forge, stops at elm/2
+      Set aside:
+        ann#2  observe 0101 from nothing to elm/1
+               clashes with bob#2; puts 0101 in doubt
+        bob#2  observe 0101 from nothing to nothing
+               clashes with ann#2; puts 0101 in doubt
+      Inspect:
+        0101   because of ann#2, bob#2
+        elm/1  because of ann#2
+      Spare: none
+
+
+      """
+  })
+}
+
+test "a crash keeps all of an order or none, and doesn't get it past a refusal" with scenarios {
+  with_tool(() => {
+    script = """
+      technicians ann
+      crash during order ann 0103 to mill
+      crash during job ann disconnect elm/1 mill
+      crash during order ann 0103 to inn
+      show ann
+      """
+
+    var kept = 0
+    for seed in 0..40 {
+      told = story("run - --seed {seed}", hamlet + script)
+      expect told.lines()[..4] == [
+        "ann's order is refused: mill is ordered for 0101",
+        "ann crashes and restarts",
+        "ann's job is refused: it would cut 0101 off from mill",
+        "ann crashes and restarts",
+      ]
+
+      if told.contains("all of it is recorded\nann#1: order 0103 to inn\n") {
+        expect told.contains("Troubles:\n  cut off  0103  should reach inn, stops at 0103\n")
+        kept += 1
+      } else {
+        expect told.contains("none of it is recorded") and told.contains("Troubles: none")
+      }
+    }
+
+    expect 0 < kept < 40
+  })
+}
+
 fn refusal(message: Str) -> CommandResult {
   CommandResult { exit_code: 2, stderr: "wirepairs: {message}\n" }
 }

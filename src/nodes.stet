@@ -8,6 +8,7 @@ import ./journals { Journal }
 import ./merging { is_merge }
 import ./plant { Plant }
 import ./records { Author, Id, Record, Version, Work }
+import ./troubles { Cut }
 import ./views { Reason, View }
 import ./wiring { Terminal }
 
@@ -16,6 +17,7 @@ pub type Message = have(Version) | record(Record)
 // Why a node doesn't record its technician's work.
 pub type Refusal =
   | objection(Reason)  // The job would have to be set aside at once.
+  | cuts_off(Cut)
   | house_taken(house: Terminal, by: Terminal)
 
 pub type Node {
@@ -94,7 +96,11 @@ pub fn Node.write(edit self, work: Work, edit journal: Journal) -> Id {
 // Only a device refuses work. The merge never sets anything aside over an order.
 fn Node.refusal(edit self, work: Work) -> Refusal? {
   match work {
-    :job(steps) => :objection(try @view().objection(steps))
+    :job(steps) => {
+      view = @view()
+      if view.objection(steps) is some(reason) { return :objection(reason) }
+      :cuts_off(try troubles.first_cut(view.value, steps))
+    }
     :observation(_) => none
     :order(order) => {
       house = try order.house

@@ -70,6 +70,7 @@ pub fn District.tell_refusal(self, author: Author, refusal: Refusal) -> Text {
   name = @technicians[author]
   match refusal {
     :objection(reason) => "{name}'s job is refused: it {@reason_text(reason)}\n"
+    :cuts_off(cut) => "{name}'s job is refused: it would cut {@plant.name(cut.number)} off from {@plant.name(cut.house)}\n"
     :house_taken(house, by) =>
       "{name}'s order is refused: {@plant.name(house)} is ordered for {@plant.name(by)}\n"
   }
