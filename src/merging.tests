@@ -4,14 +4,15 @@ import random
 import ./copper { Copper }
 import ./crews { Conditions, Crew }
 import ./history { History }
-import ./model { Model, wire_on }
+import ./model { Model, Start, wire_on }
 import ./network { Faults }
-import ./records { Author, Id, Record, Work }
-import ./samples { connect, disconnect, district, found }
+import ./records { Author, Id, Record, ServiceOrder, Work }
+import ./samples { connect, disconnect, district, found, ordered, served_district }
 import ./views { View }
 import ./wiring { Side, Step, Terminal }
 import ./tracing
 import ./reports
+import ./troubles { Trouble }
 
 // A job that fits the view, made of connections between any terminals that a line could join.
 fn any_job(view: View, edit rng: random.Rng) -> List<Step> {
@@ -50,34 +51,62 @@ fn any_observation(edit rng: random.Rng) -> Work {
   )
 }
 
+// Half of the time, this is for the house that the number's line was meant for.
+fn any_order(edit rng: random.Rng) -> Work {
+  number = rng.below(3)
+  if rng.chance(0.5) { return ordered(number, number + 8) }
+  ordered(number, if rng.chance(0.3) { none } else { rng.between(8, 10) })
+}
+
 // On a careless day, some work goes unrecorded and some observations are mistaken.
 type Habits = careful | careless
 
-data Day { crew: Crew, copper: Copper, confirmed: Map<Id, Work> }
+data Day { plant: Plant, crew: Crew, copper: Copper, confirmed: Map<Id, Work>, has_orders: Bool }
 
-fn Day.new(seed: Int) -> Day {
+fn Day.new(seed: Int, has_orders: Bool = false) -> Day {
   conditions = Conditions {
     seed,
     faults: Faults { loss: 30, repeats: 20, max_delay: 3 },
     crashes: 5,
   }
 
+  plant = if has_orders { served_district() } else { district() }
   Day {
-    crew: Crew.new(3, district(), conditions),
+    plant,
+    crew: Crew.new(3, plant, conditions),
     copper: Copper.new(district()),
     confirmed: Map(),
+    has_orders,
   }
 }
 
+fn Day.model(self, author: Author) -> Model {
+  start = Start {
+    numbers: [0, 1, 2],
+    pairs: [3, 4, 5, 6, 7],
+    houses: [8, 9, 10],
+    wires: [connect(0, 3), connect(3, 8), connect(1, 4), connect(4, 9)].map(
+      step => step.connection
+    ),
+    serves: if @has_orders { [ServiceOrder { number: 0, house: 8 }] } else { [] },
+  }
+
+  Model.new(start, all_records(@crew.history(author)))
+}
+
+// The device has to refuse just what the model does.
 fn Day.work(edit self, author: Author, work: Work, crashes: Bool) {
+  expected = @model(author).refusal(work)
   survivor: Id? = (if crashes {
     @crew.write_and_crash(author, work)
   } else {
     @crew.write(author, work)
-  }) catch _ {
-    none
+  }) catch refusal {
+    expect refusal == expected
+    return
   }
 
+  expect expected is none
   id = survivor else return
   expect not @confirmed.has(id)
   @confirmed[id] = work
@@ -87,8 +116,7 @@ fn Day.work(edit self, author: Author, work: Work, crashes: Bool) {
 // Compares what a device shows with the model's merge of the records that it has.
 fn Day.check_view(edit self, author: Author) {
   view = @crew.view(author).value
-  start = [connect(0, 3), connect(3, 8), connect(1, 4), connect(4, 9)].map(step => step.connection)
-  expected = Model.new([3, 4, 5, 6, 7], start, all_records(@crew.history(author)))
+  expected = @model(author)
   expect view.set_aside.map((id, reason) => (id, reason)) == expected.set_aside
   for terminal in 0..11 {
     expect view.causes(terminal) == expected.causes(terminal)
@@ -97,20 +125,36 @@ fn Day.check_view(edit self, author: Author) {
       expect view.wiring.at(side) == wire_on(expected.wires, side)
     }
   }
+
+  for number, trouble in @troubles(author) {
+    expect view.orders.standing(number).map(order => (order.id, order.house))
+      == expected.standing(number)
+    expect view.orders.house_of(number) == expected.house_of(number)
+    expect trouble == expected.trouble(number)
+  }
 }
 
-fn any_day(seed: Int, habits: Habits) -> Day {
-  watch_day(seed, habits, (edit _day) => {})
+fn Day.troubles(edit self, author: Author) -> List<Trouble?> {
+  view = @crew.view(author).value
+  tracing.lines(@plant, view).map(line => troubles.trouble_on(@plant, view, line))
+}
+
+fn any_day(seed: Int, habits: Habits, has_orders: Bool = false) -> Day {
+  watch_day(seed, habits, has_orders, (edit _day) => {})
 }
 
 // Ends with everybody in sync.
-fn watch_day(seed: Int, habits: Habits, after_visit: fn(edit Day)) -> Day {
+fn watch_day(seed: Int, habits: Habits, has_orders: Bool, after_visit: fn(edit Day)) -> Day {
   var rng = random.new(seed)
-  var day = Day.new(seed)
+  var day = Day.new(seed, has_orders)
 
   // Some days are quiet and well connected, and on others nearly everything clashes.
   ticks_between = rng.between(1, 20)
   for _ in 0..rng.between(1, 30) {
+    if has_orders and rng.chance(0.4) {
+      day.work(rng.below(3), any_order(edit rng), rng.chance(0.1))
+    }
+
     author = rng.below(3)
     if habits == :careless and rng.chance(0.2) {
       day.copper.perform(any_job(day.crew.view(author).value, edit rng))
@@ -135,7 +179,7 @@ fn watch_day(seed: Int, habits: Habits, after_visit: fn(edit Day)) -> Day {
 }
 
 test "all day, each device shows what a plain model makes of its records" (seed: Int) {
-  var day = watch_day(seed, each(Habits.all), (edit so_far) => {
+  var day = watch_day(seed, each(Habits.all), each(false, true), (edit so_far) => {
     for author in 0..3 { so_far.check_view(author) }
   })
 
@@ -143,17 +187,18 @@ test "all day, each device shows what a plain model makes of its records" (seed:
 }
 
 test "everybody ends with all confirmed work, and the same view of it" (seed: Int) {
-  var day = any_day(seed, each(Habits.all))
-  fresh = merge(district(), day.crew.history(0))
+  var day = any_day(seed, each(Habits.all), each(false, true))
+  fresh = merge(day.plant, day.crew.history(0))
   for author in day.crew.everybody() {
     expect day.crew.view(author).value == fresh
+    expect day.troubles(author) == day.troubles(0)
     expect day.crew.history(author).in_order().size == day.confirmed.size
     for id, work in day.confirmed { expect day.crew.history(author).record(id).work == work }
   }
 }
 
 test "certain lines and spare pairs are as the real wires have them" (seed: Int) {
-  var day = any_day(seed, :careful)
+  var day = any_day(seed, :careful, each(false, true))
   view = day.crew.view(0).value
   expect day.copper.find_mistake(view) is none
   for line in tracing.lines(district(), view) {
@@ -166,6 +211,31 @@ test "certain lines and spare pairs are as the real wires have them" (seed: Int)
   for terminal in tracing.spares(district(), view) {
     expect day.copper.observe(terminal).from is none and day.copper.observe(terminal).to is none
   }
+}
+
+test "a number with no trouble really reaches its house, and one that's cut off or crossed is" (
+  seed: Int,
+) {
+  var day = any_day(seed, :careful, true)
+  for number, trouble in day.troubles(0) {
+    house = day.crew.view(0).orders.house_of(number) else continue
+    var end: Terminal = number
+    while day.copper.observe(end).to is some(next) { end = next }
+    if trouble is none { expect end == house }
+    if trouble is :cut_off(_, stop) { expect end == stop and end < 8 }
+    if trouble is :crossed(_, reached) { expect end == reached and end >= 8 and end != house }
+  }
+}
+
+test "all day, no house belongs to two numbers, and a serves line is never contested" (seed: Int) {
+  _ = watch_day(seed, each(Habits.all), true, (edit so_far) => {
+    for author in 0..3 {
+      book = so_far.crew.view(author).orders
+      houses = [0, 1, 2].filter_map(number => book.house_of(number))
+      expect Set.of(houses).size == houses.size
+      if book.standing(0).any(order => order.id is none) { expect book.house_of(0) == 8 }
+    }
+  })
 }
 
 test "one round of the terminals settles every dispute" (seed: Int) {
@@ -198,7 +268,7 @@ fn Day.inspect_until_settled(edit self, seed: Int) {
 }
 
 test "inspecting whatever is listed ends with nothing in doubt" (seed: Int) {
-  var day = any_day(seed, each(Habits.all))
+  var day = any_day(seed, each(Habits.all), each(false, true))
   day.inspect_until_settled(seed)
   for author in day.crew.everybody() {
     expect day.crew.view(author).doubts.is_empty()
@@ -315,4 +385,17 @@ test "careless days get as far as a displaced wire, and observers who disagree" 
   }
 
   expect displaced > 0 and disagreed > 0
+}
+
+test "careful days with orders get as far as every kind of trouble" {
+  var listed = List<Trouble>()
+  for seed in 0..100 {
+    var day = any_day(seed, :careful, true)
+    listed.extend(day.troubles(0).filter_map(trouble => trouble))
+  }
+
+  expect listed.has(:contested) and listed.any(trouble => trouble is :unsure(_))
+  expect listed.any(trouble => trouble is :cut_off(_, _))
+  expect listed.any(trouble => trouble is :crossed(_, _))
+  expect listed.any(trouble => trouble is :unordered(_))
 }

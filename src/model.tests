@@ -1,25 +1,33 @@
 // A slow, plain reading of the rules in NOTES.md. It calls none of the merge's code, so that it can
 // judge it.
-import ./records { Id, Record, Work }
+import ./nodes { Refusal }
+import ./records { Id, Record, ServiceOrder, Work }
+import ./troubles { Cut, Trouble }
 import ./views { Reason }
 import ./wiring { Connection, Side, Step, Terminal }
 
 data Doubt { side: Side, cause: Id }
 
-// The last two lists are in the order of the merge.
-pub type Model {
+// What the district's description says.
+pub data Start {
+  numbers: List<Terminal>,
   pairs: List<Terminal>,
+  houses: List<Terminal>,
+  wires: List<Connection>,
+  serves: List<ServiceOrder>,
+}
+
+// The last three lists are in the order of the merge.
+pub type Model {
+  start: Start,
   pub readonly wires: List<Connection>,
   pub readonly set_aside: List<(Id, Reason)> = [],
   doubts: List<Doubt> = [],
+  orders: List<Record> = [],
 }
 
-pub fn Model.new(
-  take pairs: List<Terminal>,
-  take wires: List<Connection>,
-  records: [Record],
-) -> Model {
-  var model = Model { pairs, wires }
+pub fn Model.new(start: Start, records: [Record]) -> Model {
+  var model = Model { start, wires: start.wires }
   for record in records.sorted_by(record => (record.seen.counts.sum(), id_of(record))) {
     rival = records.filter(other => clash(record, other)).map(other => id_of(other)).min()
     objection: Reason? = match (rival, record.work) {
@@ -29,7 +37,10 @@ pub fn Model.new(
         model.rule(record)
         none
       }
-      (none, :order(_)) => none
+      (none, :order(_)) => {
+        model.orders.push(record)
+        none
+      }
     }
 
     model.set_aside.push((id_of(record), objection else continue))
@@ -46,6 +57,76 @@ pub fn Model.causes(self, terminal: Terminal) -> List<Id> {
   }
 
   causes
+}
+
+// The id and the house of each order that stands for a number.
+pub fn Model.standing(self, number: Terminal) -> List<(Id?, Terminal?)> {
+  written = @orders.filter(record => record.work is :order(order) and order.number == number)
+  var standing = List<(Id?, Terminal?)>()
+  for order in @start.serves {
+    if order.number == number and written.is_empty() { standing.push((none, order.house)) }
+  }
+
+  for record in written {
+    if record.work is :order(order) and not written.any(other => had(other, id_of(record))) {
+      standing.push((id_of(record), order.house))
+    }
+  }
+
+  standing
+}
+
+fn Model.named_houses(self, number: Terminal) -> List<Terminal?> {
+  @standing(number).map(((_, house)) => house)
+}
+
+fn Model.others_naming(self, number: Terminal, house: Terminal?) -> List<Terminal> {
+  if house is none { return [] }
+  @start.numbers.filter(other => other != number and @named_houses(other).has(house))
+}
+
+fn Model.is_contested(self, number: Terminal) -> Bool {
+  named = @named_houses(number)
+  named.any(a => named.any(b => a != b) or not @others_naming(number, a).is_empty())
+}
+
+pub fn Model.house_of(self, number: Terminal) -> Terminal? {
+  if @is_contested(number) { none } else { @named_houses(number).filter_map(house => house).last() }
+}
+
+fn Model.route(self, from: Terminal) -> List<Terminal> {
+  wire = @wires.first_where(wire => wire.from == from) else return [from]
+  [from] + @route(wire.to)
+}
+
+pub fn Model.trouble(self, number: Terminal) -> Trouble? {
+  route = @route(number)
+  is_uncertain = @doubts.any(doubt => route.has(doubt.side.terminal))
+  reached = route.first_where(terminal => @start.houses.has(terminal))
+  if @is_contested(number) { return :contested }
+  house = @house_of(number) else return if is_uncertain { none } else { :unordered(try reached) }
+  if is_uncertain { return :unsure(house) }
+  other = reached else return :cut_off(house, route[route.size - 1])
+  if other == house { none } else { :crossed(house, other) }
+}
+
+// Why a device that has these records wouldn't record the work.
+pub fn Model.refusal(self, work: Work) -> Refusal? {
+  if work is :order(order) {
+    return :house_taken(try order.house, try @others_naming(order.number, order.house).first())
+  }
+
+  :job(steps) = work else return none
+  var after = copy self
+  if after.try_job(steps) is some(reason) { return :objection(reason) }
+  for number in @start.numbers {
+    house = @house_of(number) else continue
+    if @route(number).has(house) and not after.route(number).has(house) {
+      return :cuts_off(Cut { number, house })
+    }
+  }
+
+  none
 }
 
 pub fn wire_on(wires: [Connection], side: Side) -> Connection? {
@@ -75,7 +156,8 @@ fn Model.try_job(edit self, steps: [Step]) -> Reason? {
 
 fn Model.rule(edit self, ruling: Record) {
   seen = sides(ruling.work)
-  unconnected = @pairs.filter(pair => not @wires.any(wire => wire.from == pair or wire.to == pair))
+  unconnected =
+    @start.pairs.filter(pair => not @wires.any(wire => wire.from == pair or wire.to == pair))
   displaced = @wires.filter(wire => ends(wire).any(side => seen.has(side)))
   @wires = @wires.filter(wire => not displaced.has(wire)) + wires_of(ruling.work)
 
