@@ -743,3 +743,30 @@ test "a seed repeats its day, and one technician alone never clashes" with scena
     expect story("simulate --technicians 1 --visits 50", "").contains("Set aside: none")
   })
 }
+
+test "a simulated day with orders passes its checks, and an inspection leaves nobody unsure" (
+  seed: Int,
+) with scenarios {
+  with_tool(() => {
+    told = story("simulate --seed={seed} --lines 7 --visits 40 --crashes 10 --orders --inspect", "")
+    expect told.count("\nChecked: ") == 2 and told.count("\nTroubles:") == 2
+
+    (_, some(inspected)) =
+      told.cut_text("After the inspection") else panic("there was an inspection")
+    expect inspected.contains("Inspect: none") and not inspected.contains("unsure")
+  })
+}
+
+test "orders are only simulated when they're asked for, and are sometimes contested"
+    with scenarios {
+  with_tool(() => {
+    var contested = 0
+    for seed in 1..=20 {
+      plain = story("simulate --seed {seed}", "")
+      expect not plain.contains("order") and not plain.contains("Troubles")
+      if story("simulate --seed {seed} --orders", "").contains("\n  contested ") { contested += 1 }
+    }
+
+    expect 0 < contested < 20
+  })
+}

@@ -16,9 +16,10 @@ pub type CrewSize = u16 where it >= 1, "has to be at least 1"
 pub data Plan {
   technicians: CrewSize = 3,  // how many there are
   lines: LineCount = 12,      // how many lines the town has
-  visits: u32 = 12,           // how many jobs and observations are attempted
+  visits: u32 = 12,           // how many jobs, observations and orders are attempted
   offline: Percent = 40,      // how much of the time a technician is out of coverage
   inspect: Bool,              // afterward, send somebody to every disputed terminal
+  orders: Bool,               // start with the wired lines served, and record orders too
 }
 
 pub Plan is cli.Cli { offline as "--offline PERCENT" }
@@ -43,7 +44,7 @@ type Day {
 }
 
 pub fn simulate_day(plan: Plan, conditions: Conditions) -> Outcome {
-  town = Town.new(plan.lines)
+  town = Town.new(plan.lines, plan.orders)
   var day = Day.new(town, plan.technicians, conditions)
   day.work(town, plan, conditions)
   var is_sound = day.review("At the end of the day")
@@ -73,6 +74,7 @@ fn Day.work(edit self, town: Town, plan: Plan, conditions: Conditions) {
     work: Work = match town.pick_task(@crew.view(author).value, edit rng) {
       :job(steps) => :job(steps)
       :inspect(terminal) => :observation(@copper.observe(terminal))
+      :order(order) => :order(order)
     }
 
     @visit(author, work, happens(edit rng, conditions.crashes))
