@@ -37,6 +37,13 @@ pub fn Copper.observe(self, terminal: Terminal) -> Observation {
   Observation { terminal, from: @terminals[terminal].from, to: @terminals[terminal].to }
 }
 
+// Where the line from a number really ends.
+pub fn Copper.end_of(self, number: Terminal) -> Terminal {
+  var terminal = number
+  while @terminals[terminal].to is some(next) { terminal = next }
+  terminal
+}
+
 // Finds a terminal that the view is wrong about, though it doesn't call it disputed.
 pub fn Copper.find_mistake(self, view: View) -> Terminal? {
   for terminal, ends in @terminals {

@@ -10,6 +10,8 @@ import ./planning { LineCount, Town }
 import ./records { Author, Id, Work }
 import ./reports { District }
 import ./tracing
+import ./troubles
+import ./views { View }
 
 pub type CrewSize = u16 where it >= 1, "has to be at least 1"
 
@@ -154,6 +156,31 @@ fn Day.find_fault(edit self) -> Text? {
     if @crew.view(author).value != merged { return "{name} sees something else" }
   }
 
+  if @find_misjudged_line(merged) is some(message) { return message }
+
   terminal = try @copper.find_mistake(merged)
   "{@district.plant.name(terminal)} isn't disputed, but is really wired another way"
+}
+
+// A number that has a house and no trouble has to really reach it, and one that's called cut off or
+// crossed really has to be.
+fn Day.find_misjudged_line(self, view: View) -> Text? {
+  plant = @district.plant
+  for line in tracing.lines(plant, view) {
+    number = line.route[0]
+    house = view.orders.house_of(number) else continue
+    end = @copper.end_of(number)
+    is_right = match troubles.trouble_on(plant, view, line) {
+      none => end == house
+      some(:cut_off(_, stop)) => end == stop and plant.roles[end] != :house
+      some(:crossed(_, reached)) => end == reached and plant.roles[end] == :house and end != house
+      some(:contested | :unsure(_) | :unordered(_)) => true
+    }
+
+    if not is_right {
+      return "the troubles are wrong about {plant.name(number)}, which really ends at {plant.name(end)}"
+    }
+  }
+
+  none
 }

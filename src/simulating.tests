@@ -1,10 +1,10 @@
 import ./network { Faults }
-import ./samples { ann, bob, connect }
+import ./samples { ann, bob, connect, disconnect, ordered }
 
 // Terminal 2 is a number with no line, and 5 is a spare pair.
-fn quiet_day() -> Day {
+fn quiet_day(has_orders: Bool = false) -> Day {
   faults = Faults { loss: 0, repeats: 0, max_delay: 1 }
-  Day.new(Town.new(3), 2, Conditions { seed: 1, faults, crashes: 0 })
+  Day.new(Town.new(3, has_orders), 2, Conditions { seed: 1, faults, crashes: 0 })
 }
 
 test "the checks notice work that somebody lacks" {
@@ -29,4 +29,21 @@ test "the checks notice a wire that nobody recorded, until it's observed" {
   )
   day.visit(bob, :observation(day.copper.observe(5)), false)
   expect day.review("After")
+}
+
+// Terminal 0 serves the house 13, by way of the pairs 3 and 8. No line reaches the house 15.
+test "the checks notice a number that has no trouble, but doesn't really reach its house" {
+  var day = quiet_day(true)
+  expect day.find_fault() is none
+  day.copper.perform([disconnect(8, 13)])
+  expect day.find_fault() == "the troubles are wrong about 555-0001, which really ends at street1/1"
+}
+
+test "the checks notice a number that's called crossed or cut off, but really works" {
+  var day = quiet_day(true)
+  day.visit(ann, ordered(0, 15), false)
+  if each(false, true) { day.visit(ann, :job([disconnect(8, 13)]), false) }
+  expect day.review("Before")
+  day.copper.perform([connect(8, 15)])
+  expect day.find_fault() == "the troubles are wrong about 555-0001, which really ends at house3"
 }
