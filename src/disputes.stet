@@ -174,5 +174,15 @@ proof fn unseen_so_far(
 
   if count > at + 1 and replay(plant, history, order[..count - 1]) is some(previous) {
     unseen_so_far(previous, plant, history, order, count - 1, at, before, side)
+  } else if filed(history.chains, order[at]) is some(record) {
+    prove record.work is :observation(observation)
+      and leaves_unseen(observation, plant, before.wiring, side)
+      and view.follows_ruling(before, plant, observation, record.seen, order[at])
+    prove if before.doubts.get(side) is some(causes) { before.blames(side, causes[0].id) }
+    prove if before.doubts.get(side) is some(causes) {
+      view.blames(side, causes[0].id)
+    } else {
+      view.blames(side, order[at])
+    }
   }
 }

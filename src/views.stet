@@ -163,6 +163,16 @@ pub fn View.add(edit self, plant: Plant, record: Record, rival: Id?) {
     @follows_ruling(old self, plant, observation, record.seen, record.id())
   }
 
+  // An order replaces those that its author had, and changes nothing else. Nothing else changes
+  // any.
+  claim if is_accepted and record.work is :order(order) {
+    @orders.follows(old @orders.value, order, record.id(), record.seen)
+      and identical(@wiring, old @wiring)
+      and identical(@doubts, old @doubts)
+  } else {
+    identical(@orders, old @orders)
+  }
+
   // Nothing else lifts a doubt.
   claim every side, _ in old @doubts {
     @doubts.has(side)
