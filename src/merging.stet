@@ -1,7 +1,8 @@
 // Merges a whole history into a view, and states the rules that every such view keeps.
-part convergence, disputes
+part convergence, disputes, service
 
 import ./history as histories { History, clash, filed, had, is_order, is_version_of, ranks_below }
+import ./orders { Standing }
 import ./plant { Plant }
 import ./records { Id, Observation, Record }
 import ./tracing

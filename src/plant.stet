@@ -44,6 +44,10 @@ pub type Plant {
   names: List<Text> = [],
   by_name: Map<Text, Terminal> = Map(),
 }
+  // The orders that everybody starts with aren't records.
+  claim every number: Terminal {
+    every order in @orders.standing(number) { order.id is none }
+  }
 
 pub fn Plant.new() -> Plant { Plant {} }
 

@@ -1,0 +1,122 @@
+// The rules about orders that every merged view keeps.
+part of merging
+
+pub spec fn is_order_for(history: History, id: Id, number: Terminal) -> Bool {
+  filed(history.chains, id) is some(record)
+    and record.work is :order(order)
+    and order.number == number
+}
+
+// Whether the entry is one of the number's orders: its `serves` line, or else a record.
+pub spec fn was_ordered(plant: Plant, history: History, number: Terminal, entry: Standing) -> Bool {
+  id = entry.id else return plant.orders.standing(number).has(entry)
+  filed(history.chains, id) is some(record)
+    and record.work is :order(order)
+    and order.number == number
+    and order.house == entry.house
+}
+
+// Whether `later` is an order for the number by somebody who had the entry. Everybody has the
+// `serves` lines.
+pub spec fn overrides(history: History, later: Id, number: Terminal, entry: Standing) -> Bool {
+  is_order_for(history, later, number)
+    and if entry.id is some(id) { had(history.chains, later, id) } else { true }
+}
+
+// An order stands until there's another for its number whose author had it, and no longer. So
+// nobody overrides an order that they hadn't heard of.
+pub proof fn stands_until_overridden(
+  view: View,
+  plant: Plant,
+  history: History,
+  number: Terminal,
+  entry: Standing,
+) {
+  require is_merge(view, plant, history)
+
+  claim view.orders.standing(number).has(entry)
+    == (was_ordered(plant, history, number, entry)
+      and not any later: Id { overrides(history, later, number, entry) })
+
+  prove every order: Order {
+    if is_order(history.chains, order.ids) and replays_to(view, plant, history, order.ids) {
+      view.orders.standing(number).has(entry)
+        == (was_ordered(plant, history, number, entry)
+          and not any later: Id { overrides(history, later, number, entry) })
+    }
+  } by {
+    standing_so_far(view, plant, history, order.ids, order.ids.size, number, entry)
+  }
+}
+
+// `view` is the merge of the first `count` records of `order`.
+proof fn standing_so_far(
+  view: View,
+  plant: Plant,
+  history: History,
+  order: [Id],
+  count: Int,
+  number: Terminal,
+  entry: Standing,
+) {
+  require is_order(history.chains, order), 0 <= count <= order.size
+  require replays_to(view, plant, history, order[..count])
+
+  claim view.orders.standing(number).has(entry)
+    == (was_ordered(plant, history, number, entry)
+      and (if entry.id is some(id) { order[..count].has(id) } else { true })
+      and not any later in order[..count] { overrides(history, later, number, entry) })
+
+  if count > 0 and replay(plant, history, order[..count - 1]) is some(before) {
+    last = order[count - 1]
+    standing_so_far(before, plant, history, order, count - 1, number, entry)
+    prove if is_order_for(history, last, number) { not history.rivals.has(last) }
+    prove every earlier in order[..count] { not had(history.chains, earlier, last) }
+    prove view.orders.standing(number).has(entry)
+      == ((entry.id == last and was_ordered(plant, history, number, entry))
+        or (before.orders.standing(number).has(entry)
+          and not overrides(history, last, number, entry)))
+  }
+}
+
+// An order never clashes, is never set aside, and leaves no side in doubt.
+pub proof fn orders_are_accepted(
+  view: View,
+  plant: Plant,
+  history: History,
+  id: Id,
+  number: Terminal,
+) {
+  require is_merge(view, plant, history), is_order_for(history, id, number)
+
+  claim every other: Id { not clash(history.chains, id, other) }
+  claim not view.set_aside.has(id) and every side: Side { not view.blames(side, id) }
+
+  prove not history.rivals.has(id)
+  prove every order: Order {
+    if replays_to(view, plant, history, order.ids) {
+      not view.set_aside.has(id) and every side: Side { not view.blames(side, id) }
+    }
+  } by {
+    order_leaves_no_mark(view, plant, history, order.ids, id, number)
+  }
+}
+
+proof fn order_leaves_no_mark(
+  view: View,
+  plant: Plant,
+  history: History,
+  order: [Id],
+  id: Id,
+  number: Terminal,
+) {
+  require replays_to(view, plant, history, order),
+    is_order_for(history, id, number),
+    not history.rivals.has(id)
+
+  claim not view.set_aside.has(id) and every side: Side { not view.blames(side, id) }
+
+  if order.size > 0 and replay(plant, history, order[..order.size - 1]) is some(before) {
+    order_leaves_no_mark(before, plant, history, order[..order.size - 1], id, number)
+  }
+}
