@@ -5,7 +5,8 @@ import ./history as histories { History, clash, filed, had, is_order, is_version
 import ./orders { Standing }
 import ./plant { Plant }
 import ./records { Id, Observation, Record }
-import ./tracing
+import ./tracing { Line }
+import ./troubles { trouble_on }
 import ./views { View, displaces, leaves_unseen }
 import ./wiring { Side, Terminal, Wiring }
 

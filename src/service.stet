@@ -120,3 +120,55 @@ proof fn order_leaves_no_mark(
     order_leaves_no_mark(before, plant, history, order[..order.size - 1], id, number)
   }
 }
+
+// The harm that troubles are listed to prevent. If the undisputed terminals match the `real` wires,
+// a number that has a house and no trouble really reaches it, and one that's called cut off or
+// crossed really is.
+pub proof fn troubles_are_real(
+  view: View,
+  plant: Plant,
+  real: Wiring,
+  line: Line,
+  house: Terminal,
+) {
+  require tracing.lines(plant, view).has(line), view.orders.house_of(line.route[0]) == house
+  require every terminal: Terminal {
+    view.is_disputed(terminal) or is_settled(view, real, terminal)
+  }
+
+  claim match trouble_on(plant, view, line) {
+    none => runs_to(real, line.route, house)
+    some(:cut_off(_, stop)) => runs_to(real, line.route, stop) and plant.roles.get(stop) != :house
+    some(:crossed(_, reached)) =>
+      runs_to(real, line.route, reached) and plant.roles.get(reached) == :house and reached != house
+    some(:unsure(_)) => any terminal in line.route { view.is_disputed(terminal) }
+    some(:contested | :unordered(_)) => false
+  }
+}
+
+// Whether the wires follow the route as far as `end`, and stop there.
+pub spec fn runs_to(wiring: Wiring, route: [Terminal], end: Terminal) -> Bool {
+  route.last() == end
+    and wiring.at(Side { terminal: end, facing: :house }) is none
+    and every at in 1..route.size {
+      wiring.at(Side { terminal: route[at - 1], facing: :house })?.to == route[at]
+    }
+}
+
+// Technicians who have the same records see the same troubles.
+pub proof fn same_records_same_troubles(
+  plant: Plant,
+  a: History,
+  b: History,
+  a_view: View,
+  b_view: View,
+) {
+  require a.chains == b.chains, is_merge(a_view, plant, a), is_merge(b_view, plant, b)
+
+  claim tracing.lines(plant, a_view) == tracing.lines(plant, b_view)
+  claim every line in tracing.lines(plant, a_view) {
+    trouble_on(plant, a_view, line) == trouble_on(plant, b_view, line)
+  }
+
+  same_records_same_view(plant, a, b, a_view, b_view)
+}

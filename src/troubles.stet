@@ -14,6 +14,42 @@ pub type Trouble =
   | unordered(reached: Terminal)
 
 pub fn trouble_on(plant: Plant, view: View, line: Line) -> Trouble? {
+  spec start = line.route[0]
+  spec last = line.route[line.route.size - 1]
+  spec ordered = view.orders.house_of(start)
+  spec is_at_a_house = plant.roles.get(last) == :house
+  claim (result == :contested) == view.orders.is_contested(start)
+  claim every house: Terminal {
+    (result == :unsure(house)) == (ordered == house and line.is_uncertain)
+  }
+
+  claim every house: Terminal {
+    every end: Terminal {
+      (result == :cut_off(house, end))
+        == (ordered == house and not line.is_uncertain and end == last and not is_at_a_house)
+    }
+  }
+
+  claim every house: Terminal {
+    every end: Terminal {
+      (result == :crossed(house, end))
+        == (ordered == house
+          and not line.is_uncertain
+          and end == last
+          and is_at_a_house
+          and end != house)
+    }
+  }
+
+  claim every end: Terminal {
+    (result == :unordered(end))
+      == (ordered is none
+        and not view.orders.is_contested(start)
+        and not line.is_uncertain
+        and end == last
+        and is_at_a_house)
+  }
+
   number = line.route[0]
   if view.orders.is_contested(number) { return :contested }
 
