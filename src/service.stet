@@ -71,6 +71,8 @@ proof fn standing_so_far(
     last = order[count - 1]
     standing_so_far(before, plant, history, order, count - 1, number, entry)
     prove if is_order_for(history, last, number) { not history.rivals.has(last) }
+
+    // An order can't have been overridden already when its turn comes.
     prove every earlier in order[..count] { not had(history.chains, earlier, last) }
     prove view.orders.standing(number).has(entry)
       == ((entry.id == last and was_ordered(plant, history, number, entry))
@@ -92,7 +94,6 @@ pub proof fn orders_are_accepted(
   claim every other: Id { not clash(history.chains, id, other) }
   claim not view.set_aside.has(id) and every side: Side { not view.blames(side, id) }
 
-  prove not history.rivals.has(id)
   prove every order: Order {
     if replays_to(view, plant, history, order.ids) {
       not view.set_aside.has(id) and every side: Side { not view.blames(side, id) }
