@@ -3,11 +3,13 @@
 Telephone technicians record connections and swaps offline, so two of them may claim the same spare
 pair. Here each has a node that merges everybody's jobs, sets aside those that clash and those built
 on them, and takes a later look on site as the ruling. The command runs such nodes on a simulated
-network with crashes. It traces each line, and lists the terminals to inspect and the spare pairs.
+network with crashes. It traces each line, and lists the numbers that don't reach the house they were
+ordered for, the terminals to inspect and the spare pairs.
 
     stet build                                # writes tmp/main
     tmp/main run examples/claimed-twice.txt   # plays a script, or standard input for -
     tmp/main simulate --seed 7 --inspect      # makes up a day, and checks it against the real wires
+    tmp/main simulate --seed 7 --orders       # makes up one with orders too, and lists its troubles
     tmp/main simulate --technicians 5 --visits 40 --offline 80 --loss 50 --crashes 10
 
 Part of the example's output, where `?` marks a disputed terminal:
@@ -29,7 +31,7 @@ if the output couldn't be written.
 ## Scripts
 A terminal has one side toward the exchange and one toward the house. A cabinet's terminal stands
 for a whole wire pair. A ROUTE is two or more terminals, in order from the exchange's end. A word
-that starts with `#` begins a comment, and a `#` later in a word is a mistake. The first three rows
+that starts with `#` begins a comment, and a `#` later in a word is a mistake. The first four rows
 have to come before the others.
 
 | Line | What it does |
@@ -37,11 +39,13 @@ have to come before the others.
 | `technicians NAME...` | gives each of them a node |
 | `exchange NAME...`, `pairs NAME...`, `houses NAME...` | adds terminals |
 | `wired ROUTE` | adds to the wiring that everybody starts with |
+| `serves NUMBER HOUSE` | is an order that everybody starts with. Neither may be in two of these |
 | `job WHO disconnect ROUTE, connect ROUTE, ...` | records any number of steps as one job, offline |
 | `observe WHO TERMINAL from A to B` | records where its two wires lead, with `nothing` for a bare side |
+| `order WHO NUMBER to HOUSE` | records which house a number should reach, or with `to nothing`, that it has none |
 | `sync`, `sync WHO WHO...` | runs the network until everybody, or those named, have the same records |
 | `crash WHO` | cuts a device's power and restarts it |
-| `crash during job ...`, `crash during observe ...` | does that in the middle of the save |
+| `crash during job ...`, `crash during observe ...`, `crash during order ...` | does that in the middle of the save |
 | `show WHO` | prints what that technician sees |
 
 ## A wire that nobody recorded
@@ -52,6 +56,29 @@ to another unconnected pair, that one is listed in turn.
 
 This has a limit. The records for the other side of a connected pair are trusted, and pairs further
 along stay spare until a look reaches them.
+
+## Orders and troubles
+An order stands until there's another for the same number whose author had it. A number is contested
+if its standing orders disagree, or name a house that another number's do too. Otherwise its house
+is the one that they name. A device refuses an order for another number's house, and a job that
+would cut a number off from its own. So to remove a working line, order it `to nothing` first.
+
+If there's a `serves` line, or a technician has anybody's order, their report has `Troubles:`. Each
+number gets the first of these rows that applies, if any:
+
+| When | Row |
+|-|-|
+| It's contested | `contested  0101  mill by ann#1, nothing by bob#1` |
+| It has a house, and its line is uncertain | `unsure  0101  should reach mill` |
+| It has a house, and its line reaches none | `cut off  0101  should reach mill, stops at elm/1` |
+| It has a house, and its line reaches another | `crossed  0101  should reach mill, reaches inn` |
+| It has no house, and its line is certain and reaches one | `unordered  0101  reaches inn` |
+
+A device only protects what it knows of. A job whose author hadn't heard of an order is still
+accepted, and any number that it cuts off is listed.
+
+With `simulate --orders`, the town's wired lines start out served. Technicians give a number the
+first house that's waiting, so two of them sometimes order the same one.
 
 ## What's proved
 Each proof is about the calls that return. None says that the program can't panic or run forever.
@@ -89,6 +116,18 @@ Of the whole merge (src/merging.stet):
 - All of that holds of every view that a node gives, including one that it made by extending its
   last merge (src/nodes.stet, src/crews.stet).
 
+Of orders:
+- An order never clashes, is never set aside and puts nothing in doubt. It stands exactly until
+  there's another for its number whose author had it (src/service.stet). Merging it changes no
+  connection and settles no doubt (src/views.stet).
+- A number is contested, or has a house, exactly as is said above. No house belongs to two numbers
+  (src/orders.stet).
+- Each line gets just the trouble that the table gives it (src/troubles.stet), and nodes with the
+  same records find the same troubles (src/service.stet).
+- If the undisputed terminals match the real wires, a number that has a house and no trouble really
+  reaches it, and one that's called cut off or crossed really is (src/service.stet). That they do
+  match after a full sync is only tested.
+
 Around the merge:
 - Every line is traced along accepted connections until they end, and is uncertain exactly when it
   passes through a disputed terminal. A pair is spare exactly when it's bare and undisputed. Every
@@ -110,18 +149,20 @@ src/merging.tests tries these on generated days, and `simulate` checks the first
 - No confirmed work is lost to a crash, a torn write or the network. The proofs stop short of
   reading a journal back.
 - After a full sync, certain lines and spare pairs match the real wires, if all work was recorded
-  and every observation was right.
+  and every observation was right. So does what's said of each number that has a house.
 - Correctly inspecting whatever is listed, round after round, ends with nothing left to inspect,
   even after mistaken observations and unrecorded work, and with several inspectors at once.
 - After each visit, every device shows what a plain model of the rules does (src/model.tests). It's
   this, and not a proof, that checks that a dispute's causes are in order, and that a dependent job
-  is reported with the latest.
+  is reported with the latest. The same goes for the order in which a contest's orders are listed.
+- A device refuses just the jobs and orders that the model does, and names the same number. That a
+  job can't cut off a working customer is tested in this way, and isn't proved.
 - Each record is said to put the right lines in doubt, and the printed report agrees with the view
   about what's disputed.
 
-The proofs start from a node's records, so they don't say which jobs a device refuses to record, or
-that a script's job is read as it was written. Those are only tested, as are the rest of a report's
-wording, which names are refused, and that a trace ends.
+The proofs start from a node's records, so they don't say which jobs and orders a device refuses to
+record, or that a script is read as it was written. Those are only tested, as are the rest of a
+report's wording, which names are refused, and that a trace ends.
 
 ## Size
 Everything is in memory. A script of 100,000 jobs by one technician takes about 2 s and 270 MB. Time
@@ -135,6 +176,10 @@ after it hears of concurrent work, and reads its whole journal after each crash.
 to 43 s, or from 3 to 7 s with `--crashes 0`. slow/syncs.sh runs one, in about 40 MB. With 20
 technicians who each do 10 jobs between syncs, 60 syncs take 21 s, and 250 take 6 minutes, or 1
 minute with `--crashes 0`.
+
+Serving all 2,000 lines makes no noticeable difference to 12,000 jobs that move them. To protect its
+customers, a job traces just the lines that it takes a wire from, so it costs as much as those are
+long.
 
 Memory grows with the cube of the crew, if they all work. With one job each, 300 technicians take
 430 MB, and 1,000 take 10 GB and 40 s.
