@@ -3,8 +3,8 @@
 Telephone technicians record connections and swaps offline, so two of them may claim the same spare
 pair. Here each has a node that merges everybody's jobs, sets aside those that clash and those built
 on them, and takes a later look on site as the ruling. The command runs such nodes on a simulated
-network with crashes. It traces each line, and lists the numbers that don't reach the house they were
-ordered for, the terminals to inspect and the spare pairs.
+network with crashes. It traces each line, and lists the numbers that don't reach the house that
+was ordered, the terminals to inspect and the spare pairs.
 
     stet build                                # writes tmp/main
     tmp/main run examples/claimed-twice.txt   # plays a script, or standard input for -
