@@ -1,7 +1,10 @@
 # Notes
 
 ## Open questions about the spec
-None.
+- Should a dead run be offered if it has a disputed terminal? The ticket for `Spare once cleared:`
+  makes no exception, but SPEC.md never lets that terminal be offered. So the whole run is left out
+  until it's been inspected, since the rest of it may really carry a number. That's so even if only
+  its house is disputed, as a device would refuse the job that clears the run.
 
 ## Rules that must always hold
 1. Each side of a terminal has at most one accepted connection.
@@ -9,9 +12,10 @@ None.
 3. Jobs that clash are set aside, with the jobs that were built on them, and their terminals are
    disputed until somebody who knows of those jobs has looked.
 4. A line that passes through a disputed terminal is marked uncertain, and that terminal is never
-   offered as spare.
-5. Once everybody has synced, a line that's called certain really runs that way, and a pair that's
-   offered as spare really is free, provided that all work was recorded and observations were right.
+   offered as spare. Nor is any part of a dead run that it's on.
+5. Once everybody has synced, a line that's called certain really runs that way, a pair that's
+   offered as spare really is free, and a run that's offered once cleared really runs that way and
+   carries no number, provided that all work was recorded and observations were right.
 6. Technicians who have the same records see the same thing, in whatever order those arrived.
 7. Work that a device has confirmed is never lost, whatever crashes or goes missing on the network.
 8. When an accepted observation finds a wire to a pair that the records had unconnected, that pair is
@@ -22,6 +26,8 @@ None.
     and one that's called cut off or crossed really is, on the same conditions as rule 5.
 11. No house belongs to two numbers, and no order is overridden by somebody who hadn't heard of it.
 12. Technicians who have the same records see the same troubles.
+13. No pair is offered both as spare and once cleared, or in two rows, or while it's on a number's
+    line.
 
 ## Other rules
 - Two jobs clash if they name the same terminal, and neither author knew of the other's. That
@@ -61,7 +67,10 @@ None.
 - A record that clashes with several is reported with just one: the earliest by the technician who
   was listed first.
 - A line that stops short of a house is `(open)`, and can still be certain. Pairs may be joined in a
-  ring, which is on no line and isn't spare.
+  ring, which is on no line and is only spare once cleared.
+- A dead run is a chain or a ring of wired pairs that carries no number, with the house at its end,
+  if any. `Spare once cleared:` has a row for each whole run, whether or not its house is on order,
+  and is left out if there are none. Simulated technicians only take bare pairs as spares.
 - An order touches no wire. It may name disputed terminals, never clashes, is never set aside, and
   casts or settles no doubt. The merge never sets a job aside over one.
 - An order stands until there's another for the same number whose author had it. Everybody has the
