@@ -3,6 +3,7 @@
 import random
 import ./copper { Copper }
 import ./crews { Conditions, Crew }
+import ./dead_runs
 import ./history { History }
 import ./model { Model, Start, wire_on }
 import ./network { Faults }
@@ -118,6 +119,7 @@ fn Day.check_view(edit self, author: Author) {
   view = @crew.view(author).value
   expected = @model(author)
   expect view.set_aside.map((id, reason) => (id, reason)) == expected.set_aside
+  expect dead_runs.offered(@plant, view) == expected.offered_runs()
   for terminal in 0..11 {
     expect view.causes(terminal) == expected.causes(terminal)
     for facing in wiring.Facing.all {
@@ -210,6 +212,18 @@ test "certain lines and spare pairs are as the real wires have them" (seed: Int)
 
   for terminal in tracing.spares(district(), view) {
     expect day.copper.observe(terminal).from is none and day.copper.observe(terminal).to is none
+  }
+}
+
+test "clearing a run that's offered frees its pairs, and touches no real line" (seed: Int) {
+  var day = any_day(seed, :careful, each(false, true))
+  for run in dead_runs.offered(day.plant, day.crew.view(0).value) {
+    var cleared = copy day.copper
+    cleared.perform(day.plant.steps(:disconnect, run))
+    for number in 0..3 { expect cleared.end_of(number) == day.copper.end_of(number) }
+    for terminal in run {
+      expect cleared.observe(terminal).from is none and cleared.observe(terminal).to is none
+    }
   }
 }
 
@@ -398,4 +412,15 @@ test "careful days with orders get as far as every kind of trouble" {
   expect listed.any(trouble => trouble is :cut_off(_, _))
   expect listed.any(trouble => trouble is :crossed(_, _))
   expect listed.any(trouble => trouble is :unordered(_))
+}
+
+test "careful days get as far as offering a ring, a run with a house and one without" {
+  var runs = List<tracing.Route>()
+  for seed in 0..100 {
+    var day = any_day(seed, :careful)
+    runs.extend(dead_runs.offered(day.plant, day.crew.view(0).value))
+  }
+
+  expect runs.any(run => run.last() == run[0]) and runs.any(run => run[run.size - 1] >= 8)
+  expect runs.any(run => run.last() != run[0] and run[run.size - 1] < 8)
 }

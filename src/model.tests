@@ -99,6 +99,25 @@ fn Model.route(self, from: Terminal) -> List<Terminal> {
   [from] + @route(wire.to)
 }
 
+// The rows of `Spare once cleared:`.
+pub fn Model.offered_runs(self) -> List<List<Terminal>> {
+  live = @start.numbers.flat_map(number => @route(number))
+  var runs = List<List<Terminal>>()
+  for pair in @start.pairs {
+    if live.has(pair) or runs.any(run => run.has(pair)) { continue }
+    var run: List<Terminal> = [pair]
+    while @wires.first_where(wire => wire.from == run.last()) is some(next) {
+      run.push(next.to)
+      if next.to == pair { break }
+    }
+
+    is_whole = @wires.all(wire => run.has(wire.from) == run.has(wire.to))
+    if run.size > 1 and is_whole { runs.push(run) }
+  }
+
+  runs.filter(run => not @doubts.any(doubt => run.has(doubt.side.terminal)))
+}
+
 pub fn Model.trouble(self, number: Terminal) -> Trouble? {
   route = @route(number)
   is_uncertain = @doubts.any(doubt => route.has(doubt.side.terminal))
