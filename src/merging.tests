@@ -386,6 +386,23 @@ test "the printed report never calls a disputed terminal spare, or its line cert
   }
 }
 
+test "the printed report puts no pair in two places, and loses none once all is inspected" (
+  seed: Int,
+) {
+  var day = any_day(seed, each(Habits.all))
+  if each(false, true) { day.inspect_until_settled(seed) }
+  named = reports.District { plant: day.plant, technicians: ["ann", "bob", "cy"] }
+  view = day.crew.view(0).value
+  report = named.report(day.crew.history(0), view)
+  (lines, _) = report.cut_text("Set aside:")
+  (_, some(offers)) = report.cut_text("Spare:") else panic("a report lists the spares")
+
+  for pair in 3..8 {
+    mentions = (lines + offers).count(day.plant.name(pair))
+    expect if view.doubts.is_empty() { mentions == 1 } else { mentions <= 1 }
+  }
+}
+
 test "careless days get as far as a displaced wire, and observers who disagree" {
   var displaced = 0, disagreed = 0
   for seed in 0..40 {

@@ -1,6 +1,7 @@
 // Puts views, records and reasons into words.
 import unicode
 import ./crews { Crew }
+import ./dead_runs
 import ./history { History }
 import ./nodes { Refusal }
 import ./orders { Standing }
@@ -89,7 +90,7 @@ fn District.reason_text(self, reason: Reason) -> Text {
 }
 
 // The lines, their troubles if there are any orders, the records that were set aside, the terminals
-// to inspect and the spare pairs.
+// to inspect, the spare pairs and any that would be spare once cleared.
 pub fn District.report(self, history: History, view: View) -> Text {
   lines = tracing.lines(@plant, view)
   spares = tracing.spares(@plant, view).map(terminal => @plant.name(terminal))
@@ -101,6 +102,7 @@ pub fn District.report(self, history: History, view: View) -> Text {
       tracing.to_inspect(@plant, view).map(terminal => @inspect_row(terminal, view)),
     )
     + section("Spare", spares.chunks(8).map(names => [names.join(" ")]))
+    + @dead_runs_section(view)
 }
 
 fn section(title: Str, rows: [List<Text>]) -> Text {
@@ -116,6 +118,16 @@ fn District.line_row(self, line: Line, view: View) -> List<Text> {
   )
   if @plant.roles[line.end()] != :house { stops.push(open_end) }
   [if line.is_uncertain { "uncertain" } else { "certain" }, stops.join(" {leads_to} ")]
+}
+
+fn District.dead_runs_section(self, view: View) -> Text {
+  runs = dead_runs.offered(@plant, view)
+  if runs.is_empty() { return "" }
+  section("Spare once cleared", runs.map(run => @run_row(run)))
+}
+
+fn District.run_row(self, run: [Terminal]) -> List<Text> {
+  [run.map(terminal => @plant.name(terminal)).join(" {leads_to} ")]
 }
 
 fn District.troubles_section(self, view: View, lines: [Line]) -> Text {
