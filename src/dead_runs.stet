@@ -4,34 +4,186 @@ import ./tracing { Route }
 import ./views { View }
 import ./wiring { Side, Terminal, Wiring }
 
+// Whether the route is all of a dead run: a chain that no wire leads into or out of, or a ring that
+// starts at its first pair.
+pub spec fn is_dead_run(plant: Plant, wiring: Wiring, run: [Terminal]) -> Bool {
+  run.size > 1
+    and plant.roles.get(run[0]) == :pair
+    and is_followed(wiring, run)
+    and if is_ring(run) {
+      every terminal in run { terminal >= run[0] or plant.roles.get(terminal) != :pair }
+    } else {
+      not is_led_to(wiring, run[0])
+    }
+}
+
+// Whether the route follows the wires until they end, or first come back to its start.
+pub spec fn is_followed(wiring: Wiring, route: [Terminal]) -> Bool {
+  is_wired(wiring, route)
+    and (every at in 1..route.size - 1 { route[at] != route[0] })
+    and (is_ring(route) or next(wiring, route[route.size - 1]) is none)
+}
+
+pub spec fn is_wired(wiring: Wiring, route: [Terminal]) -> Bool {
+  route.size > 0 and every at in 1..route.size { next(wiring, route[at - 1]) == route[at] }
+}
+
+pub spec fn is_ring(route: [Terminal]) -> Bool {
+  route.size > 1 and route[route.size - 1] == route[0]
+}
+
+pub spec fn may_offer(plant: Plant, view: View, run: [Terminal]) -> Bool {
+  is_dead_run(plant, view.wiring, run) and every terminal in run { not view.is_disputed(terminal) }
+}
+
+// This lets a claim range over all routes.
+pub spec data Candidate { route: List<Terminal> }
+
 // The dead runs, in order of their first pairs. One with a disputed terminal is left out whole,
 // since it may really carry a number.
 pub fn offered(plant: Plant, view: View) -> List<Route> {
+  claim every run in result { may_offer(plant, view, run) }
+  claim every other: Candidate {
+    if may_offer(plant, view, other.route) {
+      any run in result { run == other.route }
+    }
+  }
+
+  claim are_in_order(result)
+
   var runs = List<Route>(), is_walked = List.filled(plant.roles.size, false)
-  for start, role in plant.roles {
-    if role != :pair or view.wiring.is_bare(start) { continue }
-    run = if view.wiring.at(Side { terminal: start, facing: :exchange }) is none {
-      tracing.trace(view, start).route
-    } else {
-      ring_from(view.wiring, start, edit is_walked) else continue
+  for start in 0..plant.roles.size {
+    invariant are_in_order(runs)
+    invariant every found in runs { may_offer(plant, view, found) and found[0] < start }
+    invariant every other: Candidate {
+      if may_offer(plant, view, other.route) and other.route[0] < start {
+        any found in runs { found == other.route }
+      }
     }
 
+    invariant is_walked_up_to(plant, view.wiring, is_walked, start)
+
+    run = run_from(plant, view, start, edit is_walked) else continue
     if not run.any(terminal => view.is_disputed(terminal)) { runs.push(run) }
   }
 
   runs
 }
 
+pub spec fn are_in_order(runs: [Route]) -> Bool {
+  every later in 0..runs.size {
+    every earlier in 0..later { runs[earlier][0] < runs[later][0] }
+  }
+}
+
+// The dead run that starts at a terminal. This has to be asked of each terminal in turn.
+fn run_from(plant: Plant, view: View, start: Terminal, edit is_walked: List<Bool>) -> Route? {
+  proved require is_walked_up_to(plant, view.wiring, is_walked, start)
+  claim is_walked_up_to(plant, view.wiring, is_walked, start + 1)
+  claim if result is some(run) { is_dead_run(plant, view.wiring, run) and run[0] == start }
+  claim every other: Candidate {
+    if is_dead_run(plant, view.wiring, other.route) and other.route[0] == start {
+      result is some(run) and run == other.route
+    }
+  } by {
+    if result is some(run) { one_way_to_follow(view.wiring, run, other.route) }
+  }
+
+  if plant.roles[start] != :pair or next(view.wiring, start) is none { return none }
+  if is_led_to(view.wiring, start) { return ring_from(view.wiring, start, edit is_walked) }
+  tracing.trace(view, start).route
+}
+
+// Whether each pair before `count` that could be on a ring has been walked, but no later ring has.
+spec fn is_walked_up_to(plant: Plant, wiring: Wiring, is_walked: [Bool], count: Int) -> Bool {
+  (every pair: Terminal {
+    if pair < count
+        and plant.roles.get(pair) == :pair
+        and is_led_to(wiring, pair)
+        and next(wiring, pair) is not none {
+      is_walked.get(pair) == true
+    }
+  })
+    and every ring: Candidate {
+      if is_dead_run(plant, wiring, ring.route) and is_ring(ring.route) and ring.route[0] >= count {
+        every terminal in ring.route { is_walked.get(terminal) != true }
+      }
+    }
+}
+
 // Follows the wires from `start`, and returns their route if it comes back there. This stops at any
 // terminal that's been walked already, so a ring is only found once, and no wire is followed twice.
 fn ring_from(wiring: Wiring, start: Terminal, edit is_walked: List<Bool>) -> Route? {
+  claim is_walked.get(start) == true
+  claim every other: Terminal {
+    if (old is_walked).get(other) == true { is_walked.get(other) == true }
+  }
+
+  claim if result is some(ring) {
+    is_followed(wiring, ring)
+      and is_ring(ring)
+      and ring[0] == start
+      and every stop in ring { (old is_walked).get(stop) != true }
+  }
+
+  // It finds the ring if none of that was walked, and doesn't walk any other.
+  claim every ring: Candidate {
+    if is_wired(wiring, ring.route)
+        and is_ring(ring.route)
+        and every stop in ring.route { (old is_walked).get(stop) != true } {
+      (if ring.route[0] == start and is_followed(wiring, ring.route) { result is not none })
+        and (ring.route.has(start) or every stop in ring.route { is_walked.get(stop) != true })
+    }
+  }
+
   var route: Route = [start], terminal = start
   while not is_walked[terminal] {
+    invariant route[0] == start and route[route.size - 1] == terminal and is_wired(wiring, route)
+    invariant every later in 0..route.size {
+      every earlier in 0..later { route[earlier] != route[later] }
+    }
+
+    invariant every other: Terminal {
+      (is_walked.get(other) == true)
+        == ((old is_walked).get(other) == true or route[..route.size - 1].has(other))
+    }
+
+    invariant every stop in route[..route.size - 1] { (old is_walked).get(stop) != true }
+    invariant every ring: Candidate {
+      if is_wired(wiring, ring.route) and is_ring(ring.route) {
+        every stop in route { ring.route.has(stop) == ring.route.has(start) }
+      }
+    }
+
     is_walked[terminal] = true
-    terminal = try wiring.at(Side { terminal, facing: :house })?.to
+    terminal = try next(wiring, terminal)
     route.push(terminal)
     if terminal == start { return route }
   }
 
   none
+}
+
+fn next(wiring: Wiring, terminal: Terminal) -> Terminal? {
+  wiring.at(Side { terminal, facing: :house })?.to
+}
+
+fn is_led_to(wiring: Wiring, terminal: Terminal) -> Bool {
+  wiring.at(Side { terminal, facing: :exchange }) is not none
+}
+
+proof fn one_way_to_follow(wiring: Wiring, a: [Terminal], b: [Terminal]) {
+  require is_followed(wiring, a), is_followed(wiring, b), a[0] == b[0]
+
+  claim a == b
+
+  same_so_far(wiring, a, b, min(a.size, b.size))
+}
+
+proof fn same_so_far(wiring: Wiring, a: [Terminal], b: [Terminal], count: Int) {
+  require is_wired(wiring, a), is_wired(wiring, b), a[0] == b[0], 0 < count <= min(a.size, b.size)
+
+  claim every at in 0..count { a[at] == b[at] }
+
+  if count > 1 { same_so_far(wiring, a, b, count - 1) }
 }
