@@ -1,8 +1,8 @@
 // Finds the pairs that are left on wires which carry no number, and would be spare once cleared.
 import ./plant { Plant }
-import ./tracing { Route }
+import ./tracing { Line, Route }
 import ./views { View }
-import ./wiring { Side, Terminal, Wiring }
+import ./wiring { Connection, Side, Terminal, Wiring }
 
 // Whether the route is all of a dead run: a chain that no wire leads into or out of, or a ring that
 // starts at its first pair.
@@ -165,11 +165,80 @@ fn ring_from(wiring: Wiring, start: Terminal, edit is_walked: List<Bool>) -> Rou
 }
 
 fn next(wiring: Wiring, terminal: Terminal) -> Terminal? {
+  claim every to: Terminal {
+    (result == to) == wiring.holds(Connection { from: terminal, to })
+  }
+
   wiring.at(Side { terminal, facing: :house })?.to
 }
 
 fn is_led_to(wiring: Wiring, terminal: Terminal) -> Bool {
+  claim result == any wire: Connection { wiring.holds(wire) and wire.to == terminal }
+
   wiring.at(Side { terminal, facing: :exchange }) is not none
+}
+
+// No terminal is offered both as spare and once cleared, or in two rows.
+pub proof fn nothing_is_offered_twice(
+  plant: Plant,
+  view: View,
+  runs: [Route],
+  row: Int,
+  terminal: Terminal,
+) {
+  require runs == offered(plant, view), 0 <= row < runs.size, runs[row].has(terminal)
+
+  claim not tracing.spares(plant, view).has(terminal)
+  claim every other in 0..runs.size {
+    if runs[other].has(terminal) { other == row }
+  } by {
+    leads_back(plant, view.wiring, runs[row], runs[other], runs[other].size)
+    leads_back(plant, view.wiring, runs[other], runs[row], runs[row].size)
+  }
+}
+
+// The harm that an offer could do. If the undisputed terminals match the `real` wires, a run that's
+// offered really runs that way, and no route from a number really reaches any of it.
+pub proof fn offered_runs_are_really_dead(
+  plant: Plant,
+  view: View,
+  real: Wiring,
+  run: Route,
+  route: [Terminal],
+) {
+  require offered(plant, view).has(run)
+  require every side: Side {
+    view.is_disputed(side.terminal) or view.wiring.at(side) == real.at(side)
+  }
+
+  claim is_dead_run(plant, real, run)
+  claim if is_wired(real, route)
+      and plant.roles.get(route[0]) == :exchange
+      and not is_led_to(real, route[0]) {
+    every terminal in route { not run.has(terminal) }
+  } by {
+    leads_back(plant, real, run, route, route.size)
+  }
+}
+
+// Nothing on a number's line is offered, whatever state that line is in.
+pub proof fn no_line_is_offered(plant: Plant, view: View, run: Route, line: Line) {
+  require offered(plant, view).has(run), tracing.lines(plant, view).has(line)
+
+  claim every terminal in line.route { not run.has(terminal) }
+
+  leads_back(plant, view.wiring, run, line.route, line.route.size)
+}
+
+// No wire leads into a dead run from outside, so a route that meets one began on it.
+proof fn leads_back(plant: Plant, wiring: Wiring, run: [Terminal], route: [Terminal], count: Int) {
+  require is_dead_run(plant, wiring, run), is_wired(wiring, route), 0 < count <= route.size
+
+  claim every at in 0..count {
+    if run.has(route[at]) { run.has(route[0]) }
+  }
+
+  if count > 1 { leads_back(plant, wiring, run, route, count - 1) }
 }
 
 proof fn one_way_to_follow(wiring: Wiring, a: [Terminal], b: [Terminal]) {
