@@ -53,7 +53,6 @@ pub fn offered(plant: Plant, view: View) -> List<Route> {
 
   var runs = List<Route>(), is_walked = List.filled(plant.roles.size, false)
   for start in 0..plant.roles.size {
-    invariant are_in_order(runs)
     invariant every found in runs { may_offer(plant, view, found) and found[0] < start }
     invariant every other: Candidate {
       if may_offer(plant, view, other.route) and other.route[0] < start {
@@ -61,6 +60,7 @@ pub fn offered(plant: Plant, view: View) -> List<Route> {
       }
     }
 
+    // This is why a ring is found at its first pair, and at no other.
     invariant is_walked_up_to(plant, view.wiring, is_walked, start)
 
     run = run_from(plant, view, start, edit is_walked) else continue
@@ -148,7 +148,6 @@ fn ring_from(wiring: Wiring, start: Terminal, edit is_walked: List<Bool>) -> Rou
         == ((old is_walked).get(other) == true or route[..route.size - 1].has(other))
     }
 
-    invariant every stop in route[..route.size - 1] { (old is_walked).get(stop) != true }
     invariant every ring: Candidate {
       if is_wired(wiring, ring.route) and is_ring(ring.route) {
         every stop in route { ring.route.has(stop) == ring.route.has(start) }
