@@ -4,7 +4,7 @@ Telephone technicians record connections and swaps offline, so two of them may c
 pair. Here each has a node that merges everybody's jobs, sets aside those that clash and those built
 on them, and takes a later look on site as the ruling. The command runs such nodes on a simulated
 network with crashes. It traces each line, and lists the numbers that don't reach the house that
-was ordered, the terminals to inspect and the spare pairs.
+was ordered, the terminals to inspect, the spare pairs and those that are left on dead wiring.
 
     stet build                                # writes tmp/main
     tmp/main run examples/claimed-twice.txt   # plays a script, or standard input for -
@@ -80,6 +80,21 @@ accepted, and any number that it cuts off is listed.
 With `simulate --orders`, the town's wired lines start out served. Technicians give a number the
 first house that's waiting, so two of them sometimes order the same one.
 
+## Pairs on dead wiring
+A dead run is a chain of wired pairs that carries no number, with the house at its end if there's
+one. `Spare:` only lists bare pairs, so a report offers dead runs straight after it:
+
+    Spare once cleared:
+      elm/1 > oak/1 > mill
+      elm/2 > oak/2 > elm/2
+
+Each row is a whole run, from its end nearest the exchange. A ring starts and ends at whichever of
+its pairs is first on the `pairs` lines, and rows are in the order that their first pairs have
+there. With no rows, the section is left out.
+
+A run isn't offered while any of its terminals is disputed, even just its house. Orders make no
+difference.
+
 ## What's proved
 Each proof is about the calls that return. None says that the program can't panic or run forever.
 
@@ -128,6 +143,14 @@ Of orders:
   reaches it, and one that's called cut off or crossed really is (src/service.stet). That they do
   match after a full sync is only tested.
 
+Of dead runs (src/dead_runs.stet):
+- A view offers exactly its dead runs that have no disputed terminal. Each is whole, and they start
+  and are ordered as is said above. Printing them is only tested.
+- No pair is offered both as spare and once cleared, or in two runs, or while it's on a number's
+  line.
+- If the undisputed terminals match the real wires, a run that's offered really runs that way, and
+  no number really reaches any of it. Again, that they do match is only tested.
+
 Around the merge:
 - Every line is traced along accepted connections until they end, and is uncertain exactly when it
   passes through a disputed terminal. A pair is spare exactly when it's bare and undisputed. Every
@@ -148,8 +171,8 @@ src/merging.tests tries these on generated days, and `simulate` checks the first
 - A sync ends, and leaves its members with the same records.
 - No confirmed work is lost to a crash, a torn write or the network. The proofs stop short of
   reading a journal back.
-- After a full sync, certain lines and spare pairs match the real wires, if all work was recorded
-  and every observation was right. So does what's said of each number that has a house.
+- After a full sync, certain lines, spare pairs and offered runs match the real wires, if all work
+  was recorded and every observation was right. So does what's said of each number that has a house.
 - Correctly inspecting whatever is listed, round after round, ends with nothing left to inspect,
   even after mistaken observations and unrecorded work, and with several inspectors at once.
 - After each visit, every device shows what a plain model of the rules does (src/model.tests). It's
@@ -162,7 +185,7 @@ src/merging.tests tries these on generated days, and `simulate` checks the first
 
 The proofs start from a node's records, so they don't say which jobs and orders a device refuses to
 record, or that a script is read as it was written. Those are only tested, as are the rest of a
-report's wording, which names are refused, and that a trace ends.
+report's wording, which names are refused, and that a trace or a search for a ring ends.
 
 ## Size
 Everything is in memory. A script of 100,000 jobs by one technician takes about 2 s and 270 MB. Time
@@ -180,6 +203,9 @@ minute with `--crashes 0`.
 Serving all 2,000 lines makes no noticeable difference to 12,000 jobs that move them. To protect its
 customers, a job traces just the lines that it takes a wire from, so it costs as much as those are
 long.
+
+Finding dead runs takes time in proportion to the district. A script that reports 400,000 pairs on
+dead wiring takes under a second and 250 MB.
 
 Memory grows with the cube of the crew, if they all work. With one job each, 300 technicians take
 430 MB, and 1,000 take 10 GB and 40 s.
