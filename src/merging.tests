@@ -397,8 +397,16 @@ test "the printed report puts no pair in two places, and loses none once all is 
   (lines, _) = report.cut_text("Set aside:")
   (_, some(offers)) = report.cut_text("Spare:") else panic("a report lists the spares")
 
+  var listed = List<Text>()
+  for row in (lines + offers).lines() {
+    var words = row.words().list()
+    is_ring = row.contains(" > ") and words.first() == words.last()
+    if is_ring { words.truncate(words.size - 1) }
+    for word in words { listed.push(word) }
+  }
+
   for pair in 3..8 {
-    mentions = (lines + offers).count(day.plant.name(pair))
+    mentions = listed.count(word => word == day.plant.name(pair))
     expect if view.doubts.is_empty() { mentions == 1 } else { mentions <= 1 }
   }
 }
