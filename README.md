@@ -96,68 +96,83 @@ A run isn't offered while any of its terminals is disputed, even just its house.
 difference.
 
 ## What's proved
-Each proof is about the calls that return. None says that the program can't panic or run forever.
+A *record* is a job, an observation or an order, and its author *had* every record that was on their
+device at the time. Two records *clash* if neither author had the other's, and they name the same
+terminal. Orders never clash, and two observations only do if they disagree. A node's *view* is what
+it makes of its records. A terminal is *disputed* while either of its sides is in doubt.
 
-As one record is merged:
+All of these rules have the same limits:
+- They're about records and views. Reading a script and printing a report are only tested.
+- They don't say which jobs and orders a device refuses to record. That's only tested.
+- They're about the calls that return. None says that the program can't panic or run forever.
+
+As one record is merged (src/views.stet):
 - Each side of a terminal has at most one accepted connection (src/wiring.stet).
-- Either all of a job's steps are taken and no doubt comes or goes, or no connection changes and
-  just the terminals that it names are put in dispute. It's accepted exactly when it clashes with
-  nothing, uses no disputed terminal and fits the wiring (src/views.stet).
+- A job is accepted exactly when it clashes with nothing, uses no disputed terminal and fits the
+  wiring. Then all of its steps are taken, and no doubt comes or goes. Otherwise no connection
+  changes, and just the terminals that it names are put in dispute.
 - The sides that an accepted observation reports on hold what it found. They only stay in doubt for
-  set-aside records that its author didn't have. The far end of a wire that it displaces becomes
-  bare and disputed. If it finds a wire to an unconnected pair, it puts the pair's unseen side in
-  doubt, unless that's in doubt already. Every other side is as it was. Nothing else lifts a doubt
-  (src/views.stet).
+  set-aside records that its author didn't have. Nothing else lifts a doubt.
+- That observation changes no other side, with two exceptions. If a recorded wire isn't there, its
+  far end becomes bare and disputed. If a wire leads to an unconnected pair, that pair's unseen side
+  is in doubt.
 - A correct, accepted observation, by somebody who had every set-aside record, leaves its terminal
   undisputed and matching the real wires. Every terminal that was so already stays so
   (src/merging.stet). That's why rounds of inspection end, but whole rounds are only tested.
 
-Of the whole merge (src/merging.stet):
-- A node finds every clash among its records, and makes none up. It takes and merges each record
-  after all that its author had (src/history.stet).
-- Records that clash are both set aside. Each side of a set-aside job or observation stays in doubt
-  until it's reported on by an accepted observation whose author had that record.
-- A job whose author had a set-aside record, and that names one of its terminals, is set aside too,
-  unless its author also had such a ruling on each side which that record touched there.
+Of every view that a node gives (src/merging.stet, src/nodes.stet, src/crews.stet):
+- A node finds every clash among its records, and makes none up. It merges each record after all
+  that its author had (src/history.stet).
+- Records that clash are both set aside. Each side that they touch stays in doubt until there's a
+  *ruling* on it: an accepted observation of that side, by somebody who had the set-aside record.
+  The same goes for any other record that's set aside.
+- A job that's built on a set-aside record is set aside too. It's built on one if its author had
+  that record and it names one of the same terminals, unless the author also had a ruling on each
+  side that the record touched there.
 - A record is only set aside if it clashes, or is a job that uses a disputed terminal or doesn't fit
-  when its turn comes. The reason that's given is true. Every doubt comes from a set-aside record's
-  own sides, from a displaced wire, or from a wire that was found on an unconnected pair.
-- If two jobs name one terminal, and neither author had the other's, it isn't spare, it's listed for
-  inspection and its lines are uncertain, at least until somebody who had both has looked.
-- If an accepted observation finds a wire to a pair that had no accepted connection when its turn
-  came, the pair isn't spare, it's listed for inspection and its lines are uncertain, until that
-  observation or an accepted one that's merged later has reported on its other side.
+  when its turn comes. The reason that's given is true. A side is only in doubt if a set-aside
+  record touched it, or by one of the two exceptions above.
+- If two jobs name one terminal, and neither author had the other's, that terminal isn't spare. It's
+  listed for inspection and its lines are uncertain, at least until somebody who had both has
+  looked.
+- If an accepted observation finds a wire to a pair that was unconnected when its turn came, that
+  pair isn't spare. It's listed for inspection and its lines are uncertain, until that observation
+  or an accepted one that's merged later has reported on its other side.
 - Nodes with the same records have the same view (src/convergence.stet).
-- All of that holds of every view that a node gives, including one that it made by extending its
-  last merge (src/nodes.stet, src/crews.stet).
 
-Of orders:
-- An order never clashes, is never set aside and puts nothing in doubt. It stands exactly until
-  there's another for its number whose author had it (src/service.stet). Merging it changes no
-  connection and settles no doubt (src/views.stet).
-- A number is contested, or has a house, exactly as is said above. No house belongs to two numbers
-  (src/orders.stet).
+Of lines and spares (src/tracing.stet):
+- Every line is traced along accepted connections until they end, and is uncertain exactly when it
+  passes through a disputed terminal.
+- A pair is spare exactly when it's bare and undisputed.
+- Every disputed terminal is listed for inspection.
+
+Of orders (src/service.stet):
+- An order never clashes, is never set aside, changes no connection, and casts or settles no doubt.
+  It stands exactly until there's another for its number whose author had it.
+- A number is contested, or has a house, exactly as "Orders and troubles" says. No house belongs to
+  two numbers (src/orders.stet).
 - Each line gets just the trouble that the table gives it (src/troubles.stet), and nodes with the
-  same records find the same troubles (src/service.stet).
-- If the undisputed terminals match the real wires, a number that has a house and no trouble really
-  reaches it, and one that's called cut off or crossed really is (src/service.stet). That they do
-  match after a full sync is only tested.
+  same records find the same troubles.
 
 Of dead runs (src/dead_runs.stet):
 - A view offers exactly its dead runs that have no disputed terminal. Each is whole, and they start
-  and are ordered as is said above. Printing them is only tested.
+  and are ordered as "Pairs on dead wiring" says.
 - No pair is offered both as spare and once cleared, or in two runs, or while it's on a number's
   line.
-- If the undisputed terminals match the real wires, a run that's offered really runs that way, and
-  no number really reaches any of it. Again, that they do match is only tested.
 
-Around the merge:
-- Every line is traced along accepted connections until they end, and is uncertain exactly when it
-  passes through a disputed terminal. A pair is spare exactly when it's bare and undisputed. Every
-  disputed terminal is listed for inspection (src/tracing.stet).
-- A node confirms its own work, or adds it to what it tells others, only after it has appended that
-  record to its journal and then synced. A running node never drops or changes a record in its
-  history (src/nodes.stet). A power cut keeps the bytes that were synced (src/journals.stet).
+Of the real wires, but only if every undisputed terminal matches them. That they do after a full
+sync is only tested, and unrecorded work or a mistaken observation can make it false:
+- A number that has a house and no trouble really reaches it, and one that's called cut off or
+  crossed really is (src/service.stet).
+- A dead run that's offered really runs that way, and no number really reaches any of it
+  (src/dead_runs.stet).
+
+Of saving, to a device's simulated disk, which is its *journal*:
+- A node confirms its own work, or tells others of it, only after it has written that record to its
+  journal and flushed it. A running node never drops or changes a record that it has merged
+  (src/nodes.stet).
+- A power cut keeps the bytes that were flushed (src/journals.stet). Reading them back afterward is
+  only tested.
 
 ## What's checked on every call
 - A record only joins a history if its author had more records than the author of each one that it
@@ -169,8 +184,7 @@ Around the merge:
 ## What's only tested
 src/merging.tests tries these on generated days, and `simulate` checks the first three on every run:
 - A sync ends, and leaves its members with the same records.
-- No confirmed work is lost to a crash, a torn write or the network. The proofs stop short of
-  reading a journal back.
+- No confirmed work is lost to a crash, a torn write or the network.
 - After a full sync, certain lines, spare pairs and offered runs match the real wires, if all work
   was recorded and every observation was right. So does what's said of each number that has a house.
 - Correctly inspecting whatever is listed, round after round, ends with nothing left to inspect,
@@ -183,9 +197,8 @@ src/merging.tests tries these on generated days, and `simulate` checks the first
 - Each record is said to put the right lines in doubt, and the printed report agrees with the view
   about what's disputed.
 
-The proofs start from a node's records, so they don't say which jobs and orders a device refuses to
-record, or that a script is read as it was written. Those are only tested, as are the rest of a
-report's wording, which names are refused, and that a trace or a search for a ring ends.
+Other tests cover reading a script, which names are refused, the rest of a report's wording, and
+that a trace or a search for a ring ends.
 
 ## Size
 Everything is in memory. A script of 100,000 jobs by one technician takes about 2 s and 270 MB. Time
