@@ -13,6 +13,9 @@ One bug, which is about speed. I found no wrong answer, lost work or panic.
   report as a script, the limits of the faults and a full disk.
 - A ring and a chain of 200,000 pairs, two concurrent jobs that move 2,000 lines each, and 8,000
   inspections after one clash. Each took under a second.
+- In a second sitting, on a fresh build: the bug and each question below again, two jobs that break
+  one ring, rival observations of a dead run's house, and an observation that revives a dead run
+  while a job clears it. These found nothing new.
 
 ### Bug: a few months of work by 30 technicians takes over 6 minutes
 Here 30 technicians each do 10 jobs a day for 120 days, and everybody syncs once a day. No two jobs
@@ -35,7 +38,8 @@ devices have little to merge.
 
 **Seen:** 396 s and 395 s in two runs, with the default options and other work on the machine. It
 records all 36,000 jobs and sets none aside. With `--crashes 0` it takes 42 s. README.md's "Size"
-admits to such times, but they don't meet that rule.
+admits to such times, but they don't meet that rule. In the second sitting it took 48 s with
+`--crashes 0`. With the default options I stopped it after 560 s, when it had printed nothing.
 
 ### For the owner to decide
 These follow README.md and NOTES.md, but could hurt a user. Each script starts with:
