@@ -99,7 +99,8 @@ difference.
 A *record* is a job, an observation or an order, and its author *had* every record that was on their
 device at the time. Two records *clash* if neither author had the other's, and they name the same
 terminal. Orders never clash, and two observations only do if they disagree. A node's *view* is what
-it makes of its records. A terminal is *disputed* while either of its sides is in doubt.
+it makes of its records. A record *touches* the sides that it changes or reports on, and a terminal
+is *disputed* while either of its sides is in doubt.
 
 All of these rules have the same limits:
 - They're about records and views. Reading a script and printing a report are only tested.
@@ -117,8 +118,9 @@ As one record is merged (src/views.stet):
   far end becomes bare and disputed. If a wire leads to an unconnected pair, that pair's unseen side
   is in doubt.
 - A correct, accepted observation, by somebody who had every set-aside record, leaves its terminal
-  undisputed and matching the real wires. Every terminal that was so already stays so
-  (src/merging.stet). That's why rounds of inspection end, but whole rounds are only tested.
+  undisputed and matching the real wires. Any terminal that was already undisputed and right stays
+  that way (src/merging.stet). That's why rounds of inspection end, but whole rounds are only
+  tested.
 
 Of every view that a node gives (src/merging.stet, src/nodes.stet, src/crews.stet):
 - A node finds every clash among its records, and makes none up. It merges each record after all
