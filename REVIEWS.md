@@ -77,3 +77,85 @@ These follow README.md and NOTES.md, but could hurt a user. Each script starts w
    and prints nothing until it ends. "Size" doesn't mention the faults other than crashes.
 
 I agree with NOTES.md's answer to its open question. A dead run with a disputed terminal is left out.
+
+## 2027-01-08, at b5681a0
+Two more bugs of speed. I found no wrong answer, lost work or panic. The code hasn't changed since
+the review above, so its bug and its questions still stand.
+
+### What I tried
+- Other ways for a crew to work: syncing only with an office, after each job or once a day, staying
+  offline for a month, large jobs in a large crew, and 90 technicians.
+- 8,000 random scripts with partial syncs, each played on a perfect network, and then on a harsh one
+  with a crash after every line. The stories matched. With `crash during` on half of the work, each
+  matched the same script without the work that was said to be unrecorded.
+- 230,000 short simulated days in crowded towns of 1 to 7 lines, and one in a town of a million.
+  All passed their checks.
+- Every Unicode character in a name. Each name that was accepted came back unchanged in `Spare:`.
+- A script reached through links, a slow pipe and odd file names, a folder or UTF-16 as a script,
+  closed input and output, and extreme seeds.
+- By hand, the protection of working lines where it meets a clash or a new order.
+
+### Bug 1: two large jobs make a script of 122 jobs take nearly 6 minutes
+Two of 30 technicians each move 2,000 lines to a new cable, in one job, on the same day. The jobs
+share no terminal. For 120 days there's one small job a day, and a sync.
+
+    awk 'BEGIN {
+      printf "technicians"; for (t = 0; t < 30; t++) printf " t%d", t; print "\npairs x y"
+      for (i = 0; i < 4000; i++)
+        printf "exchange n%d\npairs p%d q%d\nhouses h%d\nwired n%d p%d h%d\n", i, i, i, i, i, i, i
+      for (i = 0; i < 4000; i++) {
+        printf (i % 2000 ? ", " : "\njob t" i / 2000 " ")
+        printf "disconnect n%d p%d h%d, connect n%d q%d h%d", i, i, i, i, i, i
+      }
+      for (d = 0; d < 120; d++) printf "\njob t2 %s x y\nsync", d % 2 ? "disconnect" : "connect"
+      print "\nshow t0"
+    }' | tmp/main run -
+
+**Right:** it should take seconds. This is well within NOTES.md's months of work by tens of
+technicians. With one more line, `sync t0 t1` between the two large jobs, it takes 1.8 s, with about
+as many crashes. README.md's "Size" doesn't say that the length of a job matters.
+
+**Seen:** 348 s with the default options. With `--crashes 0` it takes 2.7 s, and the report is right.
+
+### Bug 2: syncing with the office after each job takes over 6 minutes, even with no crashes
+These are the first review's 36,000 jobs, but each technician syncs with the office after each job.
+So a cure for that bug which only made crashes cheaper would leave this one.
+
+    awk 'BEGIN {
+      printf "technicians office"; for (t = 0; t < 30; t++) printf " t%d", t; print ""
+      for (i = 0; i < 3000; i++) printf "exchange n%d\npairs p%d\nhouses h%d\n", i, i, i
+      for (j = 0; j < 36000; j++) {
+        i = j % 3000
+        printf "job t%d %s n%d p%d h%d\n", j % 30, int(j / 3000) % 2 ? "disconnect" : "connect", i, i, i
+        print "sync office t" j % 30
+      }
+      print "sync\nshow office"
+    }' | tmp/main run - --crashes 0
+
+**Right:** it should take seconds, by the same rule. If everybody syncs after each job instead, it
+takes 8 s, though that sends six times as many messages.
+
+**Seen:** 394 s, with no job refused and no clash. "Size" says that many syncs take time in the
+square of a script's length, but its worst time with `--crashes 0` is 1 minute.
+
+Both bugs were timed once, with two other runs on a machine of four cores for part of the time.
+
+### For the owner to decide
+These follow README.md and NOTES.md, but could hurt a user. Each script starts as those above do.
+
+7. **Should a line be protected while the job that connected it is set aside?** After `wired elm/1
+   oak/1 mill`, `serves 0101 mill`, `observe bob 0101 from nothing to nothing` and `job ann connect
+   0101 elm/1`, the mill has service, and `job ann disconnect oak/1 mill` is refused. After `sync`,
+   bob's earlier look clashes with ann's job, and the same disconnection is accepted, since neither
+   of its terminals is disputed. The mill is cut off, though all work was recorded and ann had all
+   of it. The troubles only say `unsure` until somebody inspects.
+8. **Should a line be protected while its customer waits to move?** After `wired 0101 elm/1 mill`,
+   `serves 0101 mill` and `order ann 0101 to inn`, the device accepts `job ann disconnect 0101
+   elm/1`, which leaves the number with neither house. It's then listed as `cut off`.
+9. **Should names that print alike be refused?** A zero-width space, U+200B, may be part of a name.
+   If `elm/1` is listed again with one after it, it's a second pair. Two jobs can then claim one
+   each without a clash, and both lines are `certain`. Likewise if `café/1` is listed in both of
+   Unicode's spellings, it can be on a line and under `Spare:` at once.
+10. **How many are "tens of technicians"?** With 90 of them, 54,000 jobs (60 days), a full sync after
+    each and `--crashes 0`, the program takes 6 GB and 72 s. "Size" only warns of memory for crews
+    of hundreds.
