@@ -475,16 +475,15 @@ test "orders that disagree are contested, until somebody who had both orders aga
         elm/3 elm/4
 
       bob's order is refused: mill is ordered for 0101
-      bob#3: disconnect elm/1 mill
-      bob#4: order 0101 to mill
+      bob's job is refused: it would cut 0101 off from mill
+      bob#3: order 0101 to mill
 
       What bob sees
       Lines:
-        certain  0101 > elm/1 > (open)
+        certain  0101 > elm/1 > mill
         certain  0102 > elm/2 > forge
         certain  0103 > (open)
       Troubles:
-        cut off  0101  should reach mill, stops at elm/1
         cut off  0103  should reach inn, stops at 0103
       Set aside: none
       Inspect: none
@@ -649,6 +648,124 @@ test "an uncertain line is protected, and a job that hadn't heard of an order is
         0101   because of ann#2, bob#2
         elm/1  because of ann#2
       Spare: none
+
+
+      """
+  })
+}
+
+const three_houses = """
+  technicians ann bob cy
+  exchange 0101 0102
+  pairs elm/1 elm/2 elm/3
+  houses mill inn forge
+
+  """
+
+test "a line is protected while its house is ordered for another number too" with scenarios {
+  with_tool(() => {
+    script = """
+      wired 0101 elm/1 mill
+      order ann 0101 to mill
+      order bob 0102 to mill
+      sync
+      job cy disconnect 0101 elm/1
+      job cy disconnect 0101 elm/1, connect 0102 elm/1
+      job cy disconnect 0101 elm/1 mill, connect 0101 elm/2 mill
+      show cy
+      """
+
+    expect story("--crashes 0 run -", three_houses + script) == """
+      ann#1: order 0101 to mill
+      bob#1: order 0102 to mill
+      in sync: ann, bob, cy
+      cy's job is refused: it would cut 0101 off from mill
+      cy's job is refused: it would cut 0101 off from mill
+      cy#1: disconnect 0101 elm/1 mill, connect 0101 elm/2 mill
+
+      What cy sees
+      Lines:
+        certain  0101 > elm/2 > mill
+        certain  0102 > (open)
+      Troubles:
+        contested  0101  mill by ann#1
+        contested  0102  mill by bob#1
+      Set aside: none
+      Inspect: none
+      Spare:
+        elm/1 elm/3
+
+
+      """
+  })
+}
+
+test "a line is protected by any of its orders, until that one is replaced" with scenarios {
+  with_tool(() => {
+    script = """
+      wired 0101 elm/1 mill
+      order ann 0101 to inn
+      order bob 0101 to mill
+      sync
+      job cy disconnect elm/1 mill, connect elm/1 inn
+      order cy 0101 to inn
+      job cy disconnect elm/1 mill, connect elm/1 inn
+      show cy
+      """
+
+    expect story("--crashes 0 run -", three_houses + script) == """
+      ann#1: order 0101 to inn
+      bob#1: order 0101 to mill
+      in sync: ann, bob, cy
+      cy's job is refused: it would cut 0101 off from mill
+      cy#1: order 0101 to inn
+      cy#2: disconnect elm/1 mill, connect elm/1 inn
+
+      What cy sees
+      Lines:
+        certain  0101 > elm/1 > inn
+        certain  0102 > (open)
+      Troubles: none
+      Set aside: none
+      Inspect: none
+      Spare:
+        elm/2 elm/3
+
+
+      """
+  })
+}
+
+test "a contested line isn't protected at a house that none of its orders names" with scenarios {
+  with_tool(() => {
+    script = """
+      wired 0101 elm/1 forge
+      serves 0101 forge
+      order ann 0101 to mill
+      order bob 0101 to inn
+      sync
+      order cy 0102 to forge
+      job cy disconnect 0101 elm/1, connect 0102 elm/1
+      show cy
+      """
+
+    expect story("--crashes 0 run -", three_houses + script) == """
+      ann#1: order 0101 to mill
+      bob#1: order 0101 to inn
+      in sync: ann, bob, cy
+      cy#1: order 0102 to forge
+      cy#2: disconnect 0101 elm/1, connect 0102 elm/1
+
+      What cy sees
+      Lines:
+        certain  0101 > (open)
+        certain  0102 > elm/1 > forge
+      Troubles:
+        contested  0101  mill by ann#1, inn by bob#1
+      Set aside: none
+      Inspect: none
+      Spare:
+        elm/2 elm/3
 
 
       """
