@@ -139,9 +139,10 @@ pub fn Model.refusal(self, work: Work) -> Refusal? {
   var after = copy self
   if after.try_job(steps) is some(reason) { return :objection(reason) }
   for number in @start.numbers {
-    house = @house_of(number) else continue
-    if @route(number).has(house) and not after.route(number).has(house) {
-      return :cuts_off(Cut { number, house })
+    for house in @named_houses(number).filter_map(named => named) {
+      if @route(number).has(house) and not after.route(number).has(house) {
+        return :cuts_off(Cut { number, house })
+      }
     }
   }
 

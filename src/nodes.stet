@@ -10,7 +10,7 @@ import ./plant { Plant }
 import ./records { Author, Id, Record, Version, Work }
 import ./troubles { Cut }
 import ./views { Reason, View }
-import ./wiring { Terminal }
+import ./wiring { Step, Terminal }
 
 pub type Message = have(Version) | record(Record)
 
@@ -82,6 +82,9 @@ pub fn Node.write(edit self, work: Work, edit journal: Journal) -> Id {
     identical(@history, old @history)
   }
 
+  // It never records a job that it can see would cut a customer off.
+  claim if succeeds and work is :job(steps) { keeps_service(@plant.value, old @history, steps) }
+
   if @refusal(work) is some(refusal) { fail refusal }
 
   record = Record { author: @author, seen: @history.version(), work }
@@ -93,8 +96,17 @@ pub fn Node.write(edit self, work: Work, edit journal: Journal) -> Id {
   id
 }
 
+// Whether a job cuts no number off from a house in its standing orders, going by these records.
+pub spec fn keeps_service(plant: Plant, history: History, steps: [Step]) -> Bool {
+  any view: View {
+    is_merge(view, plant, history) and every cut: Cut { not troubles.cuts_off(view, steps, cut) }
+  }
+}
+
 // Only a device refuses work. The merge never sets anything aside over an order.
 fn Node.refusal(edit self, work: Work) -> Refusal? {
+  claim if result is none and work is :job(steps) { keeps_service(@plant.value, @history, steps) }
+
   match work {
     :job(steps) => {
       view = @view()

@@ -1,5 +1,7 @@
 // Compares where each line runs, or would after a job, with where its number's orders say that it
 // should.
+part walks
+
 import ./plant { Plant }
 import ./tracing { Line }
 import ./views { View }
@@ -66,20 +68,48 @@ pub fn trouble_on(plant: Plant, view: View, line: Line) -> Trouble? {
 
 pub data Cut { number: Terminal, house: Terminal }
 
-// Returns the first number that reaches its house, but wouldn't after a job. The job has to fit the
-// wiring. This only traces the lines that it takes a wire from.
-pub fn first_cut(view: View, steps: [Step]) -> Cut? {
-  if view.orders.is_empty() { return none }
+// Whether a job would take a number's line away from a house that one of its standing orders names.
+// A line runs from a terminal that no wire leads to, as far as one that none leads on from.
+pub spec fn cuts_off(view: View, steps: [Step], cut: Cut) -> Bool {
+  view.orders.names(cut.number, cut.house)
+    and view.wiring.at(Side { terminal: cut.number, facing: :exchange }) is none
+    and view.wiring.at(Side { terminal: cut.house, facing: :house }) is none
+    and reaches(view.wiring, [], cut.number, cut.house)
+    and not reaches(view.wiring, steps, cut.number, cut.house)
+}
 
-  var moved = Map<Terminal, Terminal?>()
-  for step in steps {
-    moved[step.connection.from] = if step.action == :connect { step.connection.to } else { none }
+// Whether wires would lead from one terminal to another, once the steps were taken.
+pub spec fn reaches(wiring: Wiring, steps: [Step], from: Terminal, to: Terminal) -> Bool {
+  any hops: Hops { stop_after(wiring, steps, from, hops.count) == to }
+}
+
+pub spec data Hops { count: Int }
+
+pub spec fn stop_after(wiring: Wiring, steps: [Step], from: Terminal, hops: Int) -> Terminal? {
+  if hops <= 0 { return from }
+  terminal = try stop_after(wiring, steps, from, hops - 1)
+  wiring.after(steps, Side { terminal, facing: :house })?.to
+}
+
+// Returns the first number that reaches a house in one of its standing orders, but wouldn't after a
+// job. This only traces the lines that the job takes a wire from.
+pub fn first_cut(view: View, steps: [Step]) -> Cut? {
+  claim if result is none and view.has_room_for(steps) {
+    every cut: Cut { not cuts_off(view, steps, cut) }
   }
 
-  for number in starts_of_parted_lines(view.wiring, steps).sorted() {
+  if view.orders.is_empty() { return none }
+
+  before = Rewiring.new(view.wiring, [])
+  after = Rewiring.new(view.wiring, steps)
+  numbers = starts_of_parted_lines(view.wiring, steps).sorted()
+  for at, number in numbers {
+    invariant every cut: Cut {
+      if numbers[..at].has(cut.number) { not cuts_off(view, steps, cut) }
+    }
+
     house = view.orders.house_of(number) else continue
-    if tracing.trace(view, number).end() == house
-        and end_after(view.wiring, moved, number) != house {
+    if before.end_of(number) == house and after.end_of(number) != house {
       return Cut { number, house }
     }
   }
@@ -90,11 +120,39 @@ pub fn first_cut(view: View, steps: [Step]) -> Cut? {
 // Follows each wire that's disconnected back toward the exchange. No terminal is passed twice, so a
 // ring ends the walk, and a long line is only walked once.
 fn starts_of_parted_lines(wiring: Wiring, steps: [Step]) -> List<Terminal> {
+  // Every other line keeps all of its stops.
+  claim every start: Terminal {
+    every hops: Hops {
+      if (every at, step in steps { wiring.allows(steps[..at], step) })
+          and wiring.at(Side { terminal: start, facing: :exchange }) is none
+          and not result.has(start)
+          and stop_after(wiring, [], start, hops.count) is some(stop) {
+        stop_after(wiring, steps, start, hops.count) == stop
+      }
+    }
+  }
+
   var starts = List<Terminal>(), passed = Set<Terminal>()
-  for step in steps {
+  for at, step in steps {
+    invariant every done in steps[..at] {
+      done.action == :connect or passed.has(done.connection.from)
+    }
+
+    invariant every other in passed { leads_back(wiring, other, passed, starts) }
+
     if step.action == :connect { continue }
     var terminal = step.connection.from
     while passed.add(terminal) {
+      invariant every done in steps[..at] {
+        done.action == :connect or passed.has(done.connection.from)
+      }
+
+      invariant terminal == step.connection.from or passed.has(step.connection.from)
+      invariant every other in passed {
+        leads_back(wiring, other, passed, starts)
+          or wiring.at(Side { terminal: other, facing: :exchange })?.from == terminal
+      }
+
       wire = wiring.at(Side { terminal, facing: :exchange }) else {
         starts.push(terminal)
         break
@@ -104,19 +162,70 @@ fn starts_of_parted_lines(wiring: Wiring, steps: [Step]) -> List<Terminal> {
     }
   }
 
+  prove every start: Terminal {
+    every hops: Hops {
+      if (every at, step in steps { wiring.allows(steps[..at], step) })
+          and not passed.has(start)
+          and stop_after(wiring, [], start, hops.count) is some(stop) {
+        stop_after(wiring, steps, start, hops.count) == stop
+      }
+    }
+  } by {
+    unpassed_line_is_kept(wiring, steps, passed, starts, start, hops.count)
+  }
+
   starts
 }
 
-// Where a line would end, if the house side of each terminal in `moved` led where that says.
-fn end_after(wiring: Wiring, moved: Map<Terminal, Terminal?>, number: Terminal) -> Terminal {
-  var terminal = number
-  loop {
-    next = if moved.has(terminal) {
-      moved[terminal]
-    } else {
-      wiring.at(Side { terminal, facing: :house })?.to
+// The wiring as it would be after some steps, without a copy of it.
+type Rewiring { wiring: read Wiring, steps: [Step], moved: Map<Terminal, Terminal?> }
+  claim every terminal: Terminal {
+    next_stop(@wiring, @moved, terminal)
+      == @wiring.after(@steps, Side { terminal, facing: :house })?.to
+  }
+
+fn Rewiring.new(wiring: Wiring, steps: [Step]) -> Rewiring {
+  claim identical(result.wiring, wiring) and result.steps == steps
+
+  var moved = Map<Terminal, Terminal?>()
+  for at, step in steps {
+    invariant every terminal: Terminal {
+      next_stop(wiring, moved, terminal)
+        == wiring.after(steps[..at], Side { terminal, facing: :house })?.to
     }
 
-    terminal = next else return terminal
+    moved[step.connection.from] = if step.action == :connect { step.connection.to } else { none }
   }
+
+  Rewiring { wiring, steps, moved }
+}
+
+fn next_stop(wiring: Wiring, moved: Map<Terminal, Terminal?>, terminal: Terminal) -> Terminal? {
+  if moved.has(terminal) {
+    moved[terminal]
+  } else {
+    wiring.at(Side { terminal, facing: :house })?.to
+  }
+}
+
+fn Rewiring.end_of(self, number: Terminal) -> Terminal {
+  claim reaches(@wiring, @steps, number, result)
+  claim every end: Terminal {
+    if reaches(@wiring, @steps, number, end)
+        and @wiring.after(@steps, Side { terminal: end, facing: :house }) is none {
+      end == result
+    }
+  }
+
+  var terminal = number
+  spec var hops = 0
+  while next_stop(@wiring, @moved, terminal) is some(next) {
+    invariant hops >= 0 and stop_after(@wiring, @steps, number, hops) == terminal
+
+    terminal = next
+    spec hops += 1
+  }
+
+  proof line_has_one_end(@wiring, @steps, number, Hops { count: hops }, terminal)
+  terminal
 }
