@@ -28,6 +28,8 @@
 12. Technicians who have the same records see the same troubles.
 13. No pair is offered both as spare and once cleared, or in two rows, or while it's on a number's
     line.
+14. A device never records a job that it can see would cut a number off from a house in one of that
+    number's standing orders.
 
 ## Other rules
 - Two jobs clash if they name the same terminal, and neither author knew of the other's. That
@@ -80,9 +82,9 @@
   they name, if any.
 - A device refuses an order for a house which it shows in another number's standing order, contested
   or not. So before two numbers can trade houses, one has to be ordered to `nothing`.
-- A device refuses a job if a number that it shows reaching its house, even uncertainly, wouldn't
-  once the whole job is done. The other reasons to refuse a job come first. Contested numbers aren't
-  protected, and observations are never refused.
+- If a device shows a number reaching a house that any of that number's standing orders names, even
+  uncertainly or in a contest, it refuses a job after which the number wouldn't reach that same
+  house. The other reasons to refuse a job come first, and observations are never refused.
 - If a refusal could name several numbers, it names the first on the `exchange` lines.
 - A crash during a save keeps all of the record or none, as the seed decides. In `simulate`, a
   technician only touches the wires once the device shows the record, and `--crashes` is also the

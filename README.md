@@ -61,7 +61,8 @@ along stay spare until a look reaches them.
 An order stands until there's another for the same number whose author had it. A number is contested
 if its standing orders disagree, or name a house that another number's do too. Otherwise its house
 is the one that they name. A device refuses an order for another number's house, and a job that
-would cut a number off from its own. So to remove a working line, order it `to nothing` first.
+would cut a number off from a house that any of its standing orders names, contested or not. So to
+remove a working line, order it `to nothing` first.
 
 If there's a `serves` line, or a technician has anybody's order, their report has `Troubles:`. Each
 number gets the first of these rows that applies, if any:
@@ -104,7 +105,8 @@ is *disputed* while either of its sides is in doubt.
 
 All of these rules have the same limits:
 - They're about records and views. Reading a script and printing a report are only tested.
-- They don't say which jobs and orders a device refuses to record. That's only tested.
+- Apart from the one about cutting a customer off, they don't say which jobs and orders a device
+  refuses to record. That's only tested.
 - They're about the calls that return. None says that the program can't panic or run forever.
 
 As one record is merged (src/views.stet):
@@ -155,6 +157,8 @@ Of orders (src/service.stet):
   two numbers (src/orders.stet).
 - Each line gets just the trouble that the table gives it (src/troubles.stet), and nodes with the
   same records find the same troubles.
+- If a node's view has a number's line ending at a house in one of that number's standing orders,
+  the node records no job after which the line wouldn't reach that house (src/nodes.stet).
 
 Of dead runs (src/dead_runs.stet):
 - A view offers exactly its dead runs that have no disputed terminal. Each is whole, and they start
@@ -194,8 +198,8 @@ src/merging.tests tries these on generated days, and `simulate` checks the first
 - After each visit, every device shows what a plain model of the rules does (src/model.tests). It's
   this, and not a proof, that checks that a dispute's causes are in order, and that a dependent job
   is reported with the latest. The same goes for the order in which a contest's orders are listed.
-- A device refuses just the jobs and orders that the model does, and names the same number. That a
-  job can't cut off a working customer is tested in this way, and isn't proved.
+- A device refuses just the jobs and orders that the model does, and names the same number. So it's
+  only tested that a harmless job isn't refused.
 - Each record is said to put the right lines in doubt, and the printed report agrees with the view
   about what's disputed.
 

@@ -108,8 +108,10 @@ pub fn first_cut(view: View, steps: [Step]) -> Cut? {
       if numbers[..at].has(cut.number) { not cuts_off(view, steps, cut) }
     }
 
-    house = view.orders.house_of(number) else continue
-    if before.end_of(number) == house and after.end_of(number) != house {
+    standing = view.orders.standing(number)
+    if standing.all(order => order.house is none) { continue }
+    house = before.end_of(number)
+    if standing.any(order => order.house == house) and after.end_of(number) != house {
       return Cut { number, house }
     }
   }
