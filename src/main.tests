@@ -1109,6 +1109,58 @@ test "a terminal can't be named (open) or >" with scenarios {
   })
 }
 
+test "a name can't be listed with a character that can't be seen" with scenarios {
+  with_tool(() => {
+    claimed_twice = """
+      pairs elm/1\u{200b}
+      job ann connect 0101 elm/1 mill
+      job bob connect 0102 elm/1\u{200b} inn
+      sync
+      show ann
+      """
+
+    expect run_command("run -", input: three_houses + claimed_twice)
+      == refusal("line 5: \"elm/1\u{200b}\" can't be a name, as it has U+200B in it")
+    expect run_command("run -", input: "technicians ann bob\u{a0}cy\npairs elm/1\nshow ann\n")
+      == refusal("line 1: \"bob\u{a0}cy\" can't be a name, as it has U+00A0 in it")
+  })
+}
+
+test "a name can't be listed in two of Unicode's spellings" with scenarios {
+  with_tool(() => {
+    script = "pairs cafe\u{301}/1 caf\u{e9}/1\njob ann connect 0101 caf\u{e9}/1 mill\nshow ann\n"
+    expect run_command("run -", input: three_houses + script)
+      == refusal("line 5: there's already a terminal named caf\u{e9}/1")
+  })
+}
+
+test "names are printed as listed, and a comment or a byte order mark is no name" with scenarios {
+  with_tool(() => {
+    script = """
+      \u{feff}technicians ann  # pasted\u{a0}from the\u{200b} office's list
+      exchange 0101
+      pairs cafe\u{301}/1 cafe/1 Cafe/1 caf\u{e9}/2
+      houses mill
+      job ann connect 0101 cafe\u{301}/1 mill
+      show ann
+      """
+
+    expect story("run -", script) == """
+      ann#1: connect 0101 cafe\u{301}/1 mill
+
+      What ann sees
+      Lines:
+        certain  0101 > cafe\u{301}/1 > mill
+      Set aside: none
+      Inspect: none
+      Spare:
+        cafe/1 Cafe/1 caf\u{e9}/2
+
+
+      """
+  })
+}
+
 test "an order has to name a house, and no house is in two serves lines" with scenarios {
   with_tool(() => {
     start = "technicians ann\n" + hamlet.cut_text("serves").0
