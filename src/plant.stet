@@ -1,5 +1,6 @@
 // The terminals of a district, and how they were wired and ordered before anybody recorded any
 // work. Every technician starts with the same plant.
+import unicode
 import ./orders { OrderBook }
 import ./records { ServiceOrder, Version }
 import ./wiring { Connection, Step, Terminal, Wiring }
@@ -47,6 +48,10 @@ pub type Plant {
   // The orders that everybody starts with aren't records.
   claim every number: Terminal {
     every order in @orders.standing(number) { order.id is none }
+  }
+  // No two terminals have one name, even in different spellings.
+  claim every a, name in @names {
+    every b, other in @names { a == b or unicode.nfc(name) != unicode.nfc(other) }
   }
 
 pub fn Plant.new() -> Plant { Plant {} }

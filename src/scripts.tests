@@ -1,3 +1,4 @@
+import unicode
 import ./samples { ann, bob, connect, disconnect, found, ordered }
 
 const street = """
@@ -106,6 +107,52 @@ test "whatever is in a name, a script is read whole or refused" (any_char: Char)
     check_swap_is_whole("flat{char}2")
     check_swap_is_whole("flat{char}")
   }
+}
+
+const terminal_lists = ["exchange", "pairs", "houses"]
+
+fn chars_where(is_wanted: fn(Char) -> Bool) -> List<Char> {
+  var chars = List<Char>()
+  for code in 128..=0x10ffff {
+    if Char.of(u32(code)) is some(char) and is_wanted(char) { chars.push(char) }
+  }
+
+  chars
+}
+
+test "no list takes white space or an ignorable character, anywhere in a name" {
+  for char in chars_where(char => char.is_space() or unicode.is_default_ignorable(char)) {
+    code = "U+{Int(char).hex(4).upper_ascii()} "
+    for list in ["technicians", "exchange", "pairs", "houses"] {
+      for name in ["{char}", "{char}a", "a{char}b\u{ad}", "a?{char}"] {
+        expect mistake_in("{list} {name}").contains(code)
+      }
+    }
+  }
+}
+
+fn check_is_listed_once(first: Str, second: Str, at: Size) {
+  expect mistake_in("technicians {first} {second}")
+    == "7: there's already a technician named {second}"
+  expect mistake_in("{terminal_lists[at % 3]} {first}\n{terminal_lists[at / 3 % 3]} {second}")
+    == "8: there's already a terminal named {second}"
+}
+
+test "no name is listed in two spellings, whichever comes first" {
+  set_time_limit(120s)
+  for at, char in chars_where(char => unicode.nfd("{char}") != "{char}" and not char.is_space()) {
+    check_is_listed_once("a{char}", unicode.nfd("a{char}"), at)
+    check_is_listed_once(unicode.nfd("a{char}"), "a{char}", at)
+  }
+
+  check_is_listed_once("q\u{307}\u{323}", "q\u{323}\u{307}", 0)
+}
+
+test "otherwise a name is matched exactly as it's listed" {
+  expect mistake_in("pairs e\u{301}\nwired elm/2 \u{e9}") == "8: there's no terminal named \u{e9}"
+  expect mistake_in("pairs \u{e9}\nwired elm/2 e\u{301}") == "8: there's no terminal named e\u{301}"
+  expect mistake_in("technicians e\u{301}\nshow \u{e9}") == "8: there's no technician named \u{e9}"
+  expect mistake_in("technicians e\u{301}\npairs \u{e9} a \u{430} fi \u{fb01}") == "none"
 }
 
 table Ending | characters: Str {
