@@ -93,6 +93,10 @@
   last line's counts.
 - A name is one word, with no `#`, `,`, `?` or control character, and isn't `nothing`, `(open)` or
   `>`. It may contain one of those, as `a>b` does. That goes for terminals and technicians alike.
+- If a listed name has white space or a default ignorable character, that's the mistake that's
+  reported, even if the name is also listed twice or has a `?` or a control character.
+- When a name is listed in two spellings, the message gives the second. A technician may have the
+  same name as a terminal.
 - A script's lines may end with LF, CR LF or CR.
 - A script is read in full first, so one with a mistake prints only that mistake.
 - `--loss` stops at 99, or a sync would never end. `--delay` stops at 100 ticks.

@@ -48,6 +48,14 @@ have to come before the others.
 | `crash during job ...`, `crash during observe ...`, `crash during order ...` | does that in the middle of the save |
 | `show WHO` | prints what that technician sees |
 
+A name can't be listed with a character that Unicode calls white space or default ignorable, such as
+a no-break or a zero-width space. The message gives the first one's code, as in `U+200B`. Nor can two
+terminals, or two technicians, have names that are equal in Unicode's form NFC, as both spellings of
+`café` are. Otherwise names are matched and printed exactly as listed.
+
+Letters that merely look alike stay different. If `oak/1` is listed again with a Cyrillic `о`, that's
+a second pair, and two jobs can claim one each without a clash.
+
 ## A wire that nobody recorded
 If an observation finds a wire to a pair that the records had unconnected, the wire is accepted, and
 the pair is disputed until somebody has seen its other side. So `observe ann 0101 from nothing to
@@ -149,6 +157,9 @@ Of lines and spares (src/tracing.stet):
   passes through a disputed terminal.
 - A pair is spare exactly when it's bare and undisputed.
 - Every disputed terminal is listed for inspection.
+
+Of names (src/plant.stet):
+- No two terminals have names that are equal in NFC. For technicians, that's only tested.
 
 Of orders (src/service.stet):
 - An order never clashes, is never set aside, changes no connection, and casts or settles no doubt.

@@ -43,12 +43,14 @@ pub type Plant {
   // This is frozen so that each merge can start from it without a copy.
   pub readonly orders: Frozen<OrderBook> = Frozen.of(OrderBook.new()),
   names: List<Text> = [],
+  // The keys are in Unicode's form NFC, so that every spelling of a name has the same one.
   by_name: Map<Text, Terminal> = Map(),
 }
   // The orders that everybody starts with aren't records.
   claim every number: Terminal {
     every order in @orders.standing(number) { order.id is none }
   }
+  claim every terminal, name in @names { @by_name.get(unicode.nfc(name)) == terminal }
   // No two terminals have one name, even in different spellings.
   claim every a, name in @names {
     every b, other in @names { a == b or unicode.nfc(name) != unicode.nfc(other) }
@@ -57,11 +59,12 @@ pub type Plant {
 pub fn Plant.new() -> Plant { Plant {} }
 
 pub fn Plant.add(edit self, name: Str, role: Role) -> ignorable Terminal {
-  if @by_name.has(name) { fail PlantError.named_twice(name) }
+  key = unicode.nfc(name)
+  if @by_name.has(key) { fail PlantError.named_twice(name) }
   terminal = @names.size
   @names.push(name)
   @roles.push(role)
-  @by_name[name] = terminal
+  @by_name[key] = terminal
   terminal
 }
 
@@ -73,8 +76,13 @@ pub fn Plant.terminals(self) -> List<Terminal> {
 
 pub fn Plant.name(self, terminal: Terminal) -> Str { @names[terminal] }
 
+// The name has to be spelled as it was listed.
 pub fn Plant.find(self, name: Str) -> Terminal {
-  @by_name.get(name) else fail PlantError.unknown(name)
+  if @by_name.get(unicode.nfc(name)) is some(terminal) and @name(terminal) == name {
+    return terminal
+  }
+
+  fail PlantError.unknown(name)
 }
 
 // Returns the connection between two terminals, if a line could run that way.

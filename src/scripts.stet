@@ -1,5 +1,6 @@
 // Reads a script, which describes a district and then what its technicians do. README.md has the
 // syntax.
+import unicode
 import ./plant { Plant, PlantError, Role }
 import ./records { Author, Observation, Work }
 import ./reports { District, nothing, reserved_words }
@@ -68,7 +69,8 @@ fn without_comment(line: Str) -> Str {
 
 fn add_technician(edit district: District, name: Str) {
   check_name(name)
-  if district.technicians.has(name) {
+  normal_form = unicode.nfc(name)
+  if district.technicians.any(other => unicode.nfc(other) == normal_form) {
     fail Mistake { message: "there's already a technician named {name}" }
   }
 
@@ -82,8 +84,15 @@ fn add_terminals(edit plant: Plant, names: [Str], role: Role) {
   }
 }
 
-// A report puts a question mark after a disputed terminal, so a name mustn't bring its own.
 fn check_name(name: Str) {
+  for char in name.chars {
+    if char.is_space() or unicode.is_default_ignorable(char) {
+      code = Int(char).hex(4).upper_ascii()
+      fail Mistake { message: "\"{name}\" can't be a name, as it has U+{code} in it" }
+    }
+  }
+
+  // A report puts a question mark after a disputed terminal, so a name mustn't bring its own.
   if reserved_words.has(name)
       or name == ","
       or name.has('?')
