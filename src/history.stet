@@ -78,7 +78,7 @@ pub spec fn clash(chains: [List<Record>], a: Id, b: Id) -> Bool {
     and filed(chains, b) is some(second)
     and not first.seen.has(b)
     and not second.seen.has(a)
-    and (first.work.conflicts_with(second.work) or second.work.conflicts_with(first.work))
+    and (first.work.is_at_odds_with(second.work) or second.work.is_at_odds_with(first.work))
 }
 
 pub fn History.new(crew_size: Size) -> History {

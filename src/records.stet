@@ -166,7 +166,7 @@ pub fn Work.names(self, terminal: Terminal) -> Bool {
 
 // Whether two pieces of work can't both be trusted, if nobody knows which of them came first.
 pub fn Work.conflicts_with(self, other: Work) -> Bool {
-  claim result == (@overlaps(other) or other.overlaps(self) or @contradicts(other))
+  claim result == @is_at_odds_with(other)
 
   match (self, other) {
     (:order(_), _) | (_, :order(_)) => false
@@ -174,6 +174,10 @@ pub fn Work.conflicts_with(self, other: Work) -> Bool {
     (_, :job(steps)) => any_names(steps, self)
     (:observation(a), :observation(b)) => a.disagrees_with(b)
   }
+}
+
+pub spec fn Work.is_at_odds_with(self, other: Work) -> Bool {
+  @overlaps(other) or other.overlaps(self) or @contradicts(other)
 }
 
 // Whether this is a job that names a terminal which the other work names too.
@@ -200,8 +204,37 @@ pub proof fn one_pair_claimed_twice(a: Work, b: Work, x: Step, y: Step) {
   claim a.conflicts_with(b)
 }
 
+// Up to this length, it's quicker to compare a job's steps with each of another's than to hash
+// them.
+const short_job = 16
+
 fn any_names(steps: [Step], work: Work) -> Bool {
+  claim result == any step in steps {
+    work.names(step.connection.from) or work.names(step.connection.to)
+  }
+
+  if work is :job(others) and min(steps.size, others.size) > short_job {
+    named = terminals_in(others)
+    return steps.any(step => named.has(step.connection.from) or named.has(step.connection.to))
+  }
+
   steps.any(step => work.names(step.connection.from) or work.names(step.connection.to))
+}
+
+fn terminals_in(steps: [Step]) -> Set<Terminal> {
+  claim every terminal: Terminal {
+    result.has(terminal) == any step in steps {
+      step.connection.from == terminal or step.connection.to == terminal
+    }
+  }
+
+  var terminals = Set<Terminal>()
+  for step in steps {
+    terminals.add(step.connection.from)
+    terminals.add(step.connection.to)
+  }
+
+  terminals
 }
 
 fn Observation.disagrees_with(self, other: Observation) -> Bool {

@@ -13,6 +13,17 @@ test "jobs conflict if they name the same terminal, on either side" {
   expect not conflict(:job([connect(0, 2)]), :job([connect(1, 3)]))
 }
 
+test "long jobs conflict by a single terminal, wherever it comes" {
+  size = each(short_job, short_job + 1, 50)
+  first: Work = :job(List.filled_by(size, at => connect(2 * at, 2 * at + 1)))
+  apart = List.filled_by(size, at => connect(100 + at, 200 + at))
+  expect not conflict(first, :job(apart))
+  for terminal in 0..2 * size {
+    expect conflict(first, :job(apart + [connect(terminal, 300)]))
+    expect conflict(first, :job([disconnect(300, terminal)] + apart))
+  }
+}
+
 test "a job conflicts with an observation of its terminal, or of a wire to it" {
   expect conflict(:job([connect(0, 2)]), found(none, 2, none))
   expect conflict(:job([connect(0, 2)]), found(2, 3, none))
