@@ -63,7 +63,7 @@ pub fn Crew.write(edit self, author: Author, work: Work) -> Id {
 // Crashes a device while it's saving some work. Returns the record's id if it survived.
 pub fn Crew.write_and_crash(edit self, author: Author, work: Work) -> Id? {
   edit device = @devices[author]
-  id = Id { author, index: device.node.history.chains[author].size }
+  id = Id { author, index: device.node.history.chains[author].size() }
   device.journal.start_failing()
   {
     _ = device.node.write(work, edit device.journal)

@@ -1,14 +1,13 @@
 // The records that one technician has. It only takes a record once it has all that the record's
 // author had, and it notes the clashes as each one comes in.
+import ./chains as record_chains { Chain }
 import ./records { Author, Id, Record, Version, Work }
 
 pub type History {
   // Each author's records, in the order that they were written.
-  pub readonly chains: List<List<Record>>,
+  pub readonly chains: List<Chain>,
   // For each record that clashes with any, the lowest id among those.
   pub readonly rivals: Map<Id, Id> = Map(),
-  // The depth of each record's rank, so that it's only added up once.
-  depths: List<List<Int>>,
 }
   // Each record is filed under its id, and all that its author had is here too.
   claim every id: Id {
@@ -20,11 +19,7 @@ pub type History {
       if had(@chains, b, a) { depth(@chains, a) < depth(@chains, b) }
     }
   }
-  // The depths that are kept are right, and each record has a count for each technician.
-  claim @depths.size == @chains.size and every author, chain in @chains {
-    @depths[author].size == chain.size
-      and every index, record in chain { @depths[author][index] == record.seen.total() }
-  }
+  // Each record has a count for each technician.
   claim every id: Id {
     if filed(@chains, id) is some(record) { record.seen.counts.size == @chains.size }
   }
@@ -37,42 +32,42 @@ pub type History {
   // No clash is made up.
   claim every id, rival in @rivals { clash(@chains, id, rival) }
 
-pub spec fn filed(chains: [List<Record>], id: Id) -> Record? {
-  if id.author < chains.size and id.index < chains[id.author].size {
-    chains[id.author][id.index]
+pub spec fn filed(chains: [Chain], id: Id) -> Record? {
+  if id.author < chains.size and id.index < chains[id.author].size() {
+    chains[id.author].record(id.index).value
   } else {
     none
   }
 }
 
-spec fn covers(chains: [List<Record>], version: Version) -> Bool {
-  every author, chain in chains { version.count(author) <= chain.size }
+spec fn covers(chains: [Chain], version: Version) -> Bool {
+  every author, chain in chains { version.count(author) <= chain.size() }
 }
 
 // Whether both records are here, and the author of the first had the second.
-pub spec fn had(chains: [List<Record>], later: Id, earlier: Id) -> Bool {
+pub spec fn had(chains: [Chain], later: Id, earlier: Id) -> Bool {
   filed(chains, earlier) is not none
     and filed(chains, later) is some(record)
     and record.seen.has(earlier)
 }
 
-pub spec fn depth(chains: [List<Record>], id: Id) -> Int {
+pub spec fn depth(chains: [Chain], id: Id) -> Int {
   if filed(chains, id) is some(record) { record.seen.total() } else { 0 }
 }
 
-pub spec fn ranks_below(chains: [List<Record>], a: Id, b: Id) -> Bool {
+pub spec fn ranks_below(chains: [Chain], a: Id, b: Id) -> Bool {
   depth(chains, a) < depth(chains, b) or (depth(chains, a) == depth(chains, b) and a < b)
 }
 
 // Whether this lists each record once, in order of rank.
-pub spec fn is_order(chains: [List<Record>], order: [Id]) -> Bool {
+pub spec fn is_order(chains: [Chain], order: [Id]) -> Bool {
   (every id: Id { order.has(id) == (filed(chains, id) is not none) }) and every j in 0..order.size {
     every i in 0..j { ranks_below(chains, order[i], order[j]) }
   }
 }
 
 // Two records clash if their work conflicts, and neither author had the other's.
-pub spec fn clash(chains: [List<Record>], a: Id, b: Id) -> Bool {
+pub spec fn clash(chains: [Chain], a: Id, b: Id) -> Bool {
   a != b
     and filed(chains, a) is some(first)
     and filed(chains, b) is some(second)
@@ -82,33 +77,33 @@ pub spec fn clash(chains: [List<Record>], a: Id, b: Id) -> Bool {
 }
 
 pub fn History.new(crew_size: Size) -> History {
-  History { chains: List.filled(crew_size, []), depths: List.filled(crew_size, []) }
+  History { chains: List.filled(crew_size, Chain.new()) }
 }
 
 pub fn History.version(self) -> Version {
   claim is_version_of(@chains, result)
   claim every id: Id { result.has(id) == @has(id) }
 
-  Version { counts: @chains.map(chain => chain.size) }
+  Version { counts: @chains.map(chain => chain.size()) }
 }
 
 pub fn History.has(self, id: Id) -> Bool {
-  id.author < @chains.size and id.index < @chains[id.author].size
+  id.author < @chains.size and id.index < @chains[id.author].size()
 }
 
-pub fn History.record(self, id: Id) -> read Record { @chains[id.author][id.index] }
+pub fn History.record(self, id: Id) -> read Frozen<Record> { @chains[id.author].record(id.index) }
 
 fn History.depth(self, id: Id) -> Int {
   claim result == depth(@chains, id)
 
-  @depths[id.author][id.index]
+  @chains[id.author].depth(id.index)
 }
 
 // Whether a record is new, and everything that its author had is already here. It also has to be
 // deeper than all of those, as any record that a node writes is.
 pub spec fn History.can_take(self, record: Record) -> Bool {
   record.author < @chains.size
-    and record.id().index == @chains[record.author].size
+    and record.id().index == @chains[record.author].size()
     and record.seen.counts.size == @chains.size
     and covers(@chains, record.seen)
     and every id: Id {
@@ -123,7 +118,7 @@ pub fn History.is_ready_for(self, record: Record) -> Bool {
   own_depth = record.rank().depth
   for author, chain in @chains {
     count = record.seen.count(author)
-    if count > chain.size { return false }
+    if count > chain.size() { return false }
     if count == 0 { continue }
 
     // The last of an author's records is the deepest, since they had all of their earlier ones.
@@ -141,7 +136,7 @@ pub fn History.missing_from(self, version: Version) -> List<Id> {
 
   var missing = List<Id>()
   for author, chain in @chains {
-    for index in version.count(author)..chain.size {
+    for index in version.count(author)..chain.size() {
       invariant every id: Id {
         missing.has(id)
           == (@has(id)
@@ -162,11 +157,11 @@ spec fn is_ascending(ids: [Id]) -> Bool {
   }
 }
 
-pub fn History.add(edit self, take record: Record) {
-  proved require @can_take(record)
+pub fn History.add(edit self, record: Frozen<Record>) {
+  proved require @can_take(record.value)
   claim @chains.size == old @chains.size
   claim every id: Id {
-    filed(@chains, id) == if id == (old record).id() { old record } else { filed(old @chains, id) }
+    filed(@chains, id) == if id == record.id() { record.value } else { filed(old @chains, id) }
   }
 
   // No record that's here knows of the new one, so those that it doesn't know of are concurrent.
@@ -178,7 +173,6 @@ pub fn History.add(edit self, take record: Record) {
   }
 
   spec before = @chains
-  @depths[record.author].push(record.rank().depth)
   @chains[record.author].push(record)
 
   prove every other: Id { rivals.has(other) == clash(@chains, id, other) }
@@ -231,7 +225,7 @@ pub fn History.in_order(self) -> List<Id> {
   ids
 }
 
-pub proof fn has_one_order(chains: [List<Record>], a: [Id], b: [Id]) {
+pub proof fn has_one_order(chains: [Chain], a: [Id], b: [Id]) {
   require is_order(chains, a), is_order(chains, b)
 
   claim a == b
@@ -246,9 +240,9 @@ pub proof fn same_records_same_rivals(a: History, b: History) {
   claim every id: Id { a.rivals.get(id) == b.rivals.get(id) }
 }
 
-pub spec fn is_version_of(chains: [List<Record>], version: Version) -> Bool {
+pub spec fn is_version_of(chains: [Chain], version: Version) -> Bool {
   version.counts.size == chains.size
-    and every author, chain in chains { version.counts[author] == chain.size }
+    and every author, chain in chains { version.counts[author] == chain.size() }
 }
 
 // Somebody who has every record writes one that's deeper than them all.

@@ -18,7 +18,7 @@ pub fn merge(plant: Plant, history: History) -> View {
   for at, id in order {
     invariant replays_to(view, plant, history, order[..at])
 
-    view.add(plant, history.record(id), history.rivals.get(id))
+    view.add(plant, history.record(id).value, history.rivals.get(id))
   }
 
   view

@@ -299,7 +299,9 @@ test "one look anywhere on an unrecorded line leads inspectors to all of it" (se
   expect day.copper.find_mistake(day.crew.view(0).value) is none
 }
 
-fn all_records(history: History) -> List<Record> { history.chains.flat_map(chain => chain) }
+fn all_records(history: History) -> List<Record> {
+  history.chains.flat_map(chain => List.filled_by(chain.size(), index => chain.record(index).value))
+}
 
 // Whether one of the rulings knew of the record, and saw that side.
 fn is_ruled_on(side: Side, record: Record, rulings: [Record]) -> Bool {

@@ -12,7 +12,8 @@ import ./troubles { Cut }
 import ./views { Reason, View }
 import ./wiring { Step, Terminal }
 
-pub type Message = have(Version) | record(Record)
+// A record never changes, so all the nodes and messages that hold it can share one copy.
+pub type Message = have(Version) | record(Frozen<Record>)
 
 // Why a node doesn't record its technician's work.
 pub type Refusal =
@@ -25,7 +26,7 @@ pub type Node {
   author: Author,
   pub readonly plant: Frozen<Plant>,
   // Records that arrived ahead of something that their author had.
-  early: Map<Id, Record> = Map(),
+  early: Map<Id, Frozen<Record>> = Map(),
   // The merged history, or none if it has to be merged again.
   merged: Frozen<View>? = none,
 }
@@ -48,7 +49,7 @@ pub fn Node.recover(
   require author < crew_size
 
   var node = Node { history: History.new(crew_size), author, plant }
-  for record in take journal.recover() { node.take_in(record) }
+  for record in take journal.recover() { node.take_in(Frozen.of(record)) }
   node
 }
 
@@ -68,7 +69,7 @@ pub fn Node.write(edit self, work: Work, edit journal: Journal) -> Id {
 
   // What's synced is that very record.
   claim before Node.adopt(_, adopted) {
-    Journal.append(record: adopted) called
+    Journal.append(record: adopted.value) called
       and after Journal.append(_, _) returned _ { Journal.sync returned _ }
   }
 
@@ -92,7 +93,7 @@ pub fn Node.write(edit self, work: Work, edit journal: Journal) -> Id {
   journal.append(record)
   journal.sync()
   proof history.own_work_is_ready(@history, record)
-  @adopt(record)
+  @adopt(Frozen.of(record))
   id
 }
 
@@ -131,7 +132,7 @@ pub fn Node.receive(edit self, take message: Message, edit journal: Journal) -> 
       if not @history.has(record.id()) and not @early.has(record.id()) {
         // This needs no sync, as its author can always send it again. It's written even if it's
         // early, or a node that crashes often could take forever to fill a long gap.
-        journal.append(record)
+        journal.append(record.value)
         @take_in(record)
       }
 
@@ -141,7 +142,7 @@ pub fn Node.receive(edit self, take message: Message, edit journal: Journal) -> 
 }
 
 // Holds a record until it's ready, and adopts all those that now are.
-fn Node.take_in(edit self, take record: Record) {
+fn Node.take_in(edit self, record: Frozen<Record>) {
   @early[record.id()] = record
   while @next_ready() is some(id) {
     @adopt(@early.swap_remove(id) else panic("a record that's ready is among the early ones"))
@@ -150,25 +151,25 @@ fn Node.take_in(edit self, take record: Record) {
 
 fn Node.next_ready(self) -> Id? {
   for author, chain in @history.chains {
-    id = Id { author, index: chain.size }
-    if @early.get(id) is some(record) and @history.is_ready_for(record) { return id }
+    id = Id { author, index: chain.size() }
+    if @early.get(id) is some(record) and @history.is_ready_for(record.value) { return id }
   }
 
   none
 }
 
-fn Node.adopt(edit self, take record: Record) {
-  proved require @history.can_take(record)
+fn Node.adopt(edit self, record: Frozen<Record>) {
+  proved require @history.can_take(record.value)
 
   // A record that knows of all the others clashes with none, and comes last in the merge.
   spec before = self
   if record.seen != @history.version() { @merged = none }
   if edit @merged is some(merged) {
-    merged.edit_value(view => view.add(@plant.value, record, none))
+    merged.edit_value(view => view.add(@plant.value, record.value, none))
   }
 
   @history.add(record)
   proof if before.merged is some(view) and @merged is not none {
-    merging.merge_extends(@plant.value, before.history, @history, view.value, old record)
+    merging.merge_extends(@plant.value, before.history, @history, view.value, record.value)
   }
 }

@@ -38,7 +38,7 @@ pub fn wired(steps: [Step]) -> Wiring {
 
 pub fn history_of(records: [Record]) -> History {
   var history = History.new(3)
-  for record in records { history.add(record) }
+  for record in records { history.add(Frozen.of(record)) }
   history
 }
 

@@ -1,0 +1,43 @@
+// One author's records, in the order that they were written. They're kept in pages that copies
+// share, so that a copy of a long history costs little.
+import ./records { Record }
+
+const page_size = 32
+
+// A record with the depth of its rank, so that that's only added up once.
+type Entry { record: Frozen<Record>, depth: Int }
+  claim @depth == @record.seen.total()
+
+pub type Chain { full_pages: List<Frozen<List<Entry>>> = [], last_page: List<Entry> = [] }
+  claim every page in @full_pages { page.value.size == page_size }
+  claim @last_page.size < page_size
+
+pub fn Chain.new() -> Chain {
+  claim result.size() == 0
+
+  Chain {}
+}
+
+pub fn Chain.size(self) -> Size { @full_pages.size * page_size + @last_page.size }
+
+fn Chain.entry(self, index: Size) -> read Entry {
+  page = index / page_size
+  if page == @full_pages.size { return @last_page[index % page_size] }
+  @full_pages[page].value[index % page_size]
+}
+
+pub fn Chain.record(self, index: Size) -> read Frozen<Record> { @entry(index).record }
+
+pub fn Chain.depth(self, index: Size) -> Int {
+  claim result == @record(index).seen.total()
+
+  @entry(index).depth
+}
+
+pub fn Chain.push(edit self, record: Frozen<Record>) {
+  claim @size() == (old self).size() + 1 and @record((old self).size()) == record
+  claim every index in 0..(old self).size() { @record(index) == (old self).record(index) }
+
+  @last_page.push(Entry { record, depth: record.rank().depth })
+  if @last_page.size == page_size { @full_pages.push(Frozen.of(replace(edit @last_page, []))) }
+}
