@@ -61,8 +61,24 @@ pub spec fn ranks_below(chains: [Chain], a: Id, b: Id) -> Bool {
 
 // Whether this lists each record once, in order of rank.
 pub spec fn is_order(chains: [Chain], order: [Id]) -> Bool {
-  (every id: Id { order.has(id) == (filed(chains, id) is not none) }) and every j in 0..order.size {
-    every i in 0..j { ranks_below(chains, order[i], order[j]) }
+  (every id: Id { order.has(id) == (filed(chains, id) is not none) }) and is_ranked(chains, order)
+}
+
+// Whether a record is merged after `last`. Every record is after none.
+pub spec fn is_after(chains: [Chain], id: Id, last: Id?) -> Bool {
+  if last is some(other) { ranks_below(chains, other, id) } else { true }
+}
+
+// Whether this lists the records as far as `last`, in order of rank.
+pub spec fn is_order_through(chains: [Chain], order: [Id], last: Id?) -> Bool {
+  (every id: Id {
+    order.has(id) == (filed(chains, id) is not none and not is_after(chains, id, last))
+  }) and is_ranked(chains, order)
+}
+
+pub spec fn is_ranked(chains: [Chain], ids: [Id]) -> Bool {
+  every j in 0..ids.size {
+    every i in 0..j { ranks_below(chains, ids[i], ids[j]) }
   }
 }
 
@@ -157,7 +173,8 @@ spec fn is_ascending(ids: [Id]) -> Bool {
   }
 }
 
-pub fn History.add(edit self, record: Frozen<Record>) {
+// Returns the first record that has to be merged afresh: this one, or one that it clashes with.
+pub fn History.add(edit self, record: Frozen<Record>) -> ignorable Id {
   proved require @can_take(record.value)
   claim @chains.size == old @chains.size
   claim every id: Id {
@@ -191,6 +208,16 @@ pub fn History.add(edit self, record: Frozen<Record>) {
   }
 
   note_clashes(edit @rivals, id, rivals)
+  @first_of(id, rivals)
+}
+
+fn History.first_of(self, id: Id, others: [Id]) -> Id {
+  var first = id
+  for other in others {
+    if @comes_after(first, other) { first = other }
+  }
+
+  first
 }
 
 fn note_clashes(edit rivals: Map<Id, Id>, id: Id, others: [Id]) {
@@ -223,6 +250,27 @@ pub fn History.in_order(self) -> List<Id> {
   var ids = @missing_from(Version { counts: [] })
   ids.sort_by_int(id => @depth(id))
   ids
+}
+
+// Whether a record is merged after `last`. Every record comes after none.
+pub fn History.comes_after(self, id: Id, last: Id?) -> Bool {
+  other = last else return true
+  (@depth(other), other) < (@depth(id), id)
+}
+
+// The rest of `in_order`. This doesn't go through the records that it leaves out.
+pub fn History.in_order_after(self, last: Id?) -> List<Id> {
+  counts = List.filled_by(@chains.size, author => @count_through(author, last))
+  var ids = @missing_from(Version { counts })
+  ids.sort_by_int(id => @depth(id))
+  ids
+}
+
+// How many of an author's records don't come after `last`.
+fn History.count_through(self, author: Author, last: Id?) -> Size {
+  var count = @chains[author].size()
+  while count > 0 and @comes_after(Id { author, index: count - 1 }, last) { count -= 1 }
+  count
 }
 
 pub proof fn has_one_order(chains: [Chain], a: [Id], b: [Id]) {

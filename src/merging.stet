@@ -1,7 +1,9 @@
 // Merges a whole history into a view, and states the rules that every such view keeps.
 part convergence, disputes, service
 
-import ./history as histories { History, clash, filed, had, is_order, is_version_of, ranks_below }
+import ./history as histories {
+  History, clash, filed, had, is_order, is_order_through, is_version_of, ranks_below,
+}
 import ./orders { Standing }
 import ./plant { Plant }
 import ./records { Id, Observation, Record }
@@ -28,6 +30,14 @@ pub fn merge(plant: Plant, history: History) -> View {
 pub spec fn is_merge(view: View, plant: Plant, history: History) -> Bool {
   any order: Order {
     is_order(history.chains, order.ids) and replays_to(view, plant, history, order.ids)
+  }
+}
+
+// The same, of just the records as far as `last`.
+pub spec fn is_merge_through(view: View, plant: Plant, history: History, last: Id?) -> Bool {
+  any order: Order {
+    is_order_through(history.chains, order.ids, last)
+      and replays_to(view, plant, history, order.ids)
   }
 }
 

@@ -3,6 +3,7 @@
 //
 // Nodes sync by gossip: one says which records it has, and its peer sends each of the others. No
 // message is acknowledged or retried, since the next round makes up for whatever was lost.
+import ./checkpoints { Checkpoints }
 import ./history { History, filed, is_version_of }
 import ./journals { Journal }
 import ./merging { is_merge }
@@ -27,12 +28,11 @@ pub type Node {
   pub readonly plant: Frozen<Plant>,
   // Records that arrived ahead of something that their author had.
   early: Map<Id, Frozen<Record>> = Map(),
-  // The merged history, or none if it has to be merged again.
-  merged: Frozen<View>? = none,
+  checkpoints: Checkpoints = Checkpoints.new(),
 }
   claim @author < @history.chains.size
-  // What's kept is never stale, even if it was extended and not merged afresh.
-  claim if @merged is some(view) { is_merge(view.value, @plant.value, @history) }
+  // No view that's kept is stale, however late a record has arrived.
+  claim @checkpoints.are_true_of(@plant.value, @history)
   // A running node never drops a record, or changes one.
   claim every method {
     every id: Id {
@@ -56,9 +56,7 @@ pub fn Node.recover(
 pub fn Node.view(edit self) -> Frozen<View> {
   claim is_merge(result.value, @plant.value, @history) and identical(@history, old @history)
 
-  view = @merged else Frozen.of(merging.merge(@plant.value, @history))
-  @merged = view
-  view
+  @checkpoints.catch_up(@plant.value, @history)
 }
 
 // Records the technician's own work. Once this returns, the work is confirmed.
@@ -161,15 +159,6 @@ fn Node.next_ready(self) -> Id? {
 fn Node.adopt(edit self, record: Frozen<Record>) {
   proved require @history.can_take(record.value)
 
-  // A record that knows of all the others clashes with none, and comes last in the merge.
-  spec before = self
-  if record.seen != @history.version() { @merged = none }
-  if edit @merged is some(merged) {
-    merged.edit_value(view => view.add(@plant.value, record.value, none))
-  }
-
-  @history.add(record)
-  proof if before.merged is some(view) and @merged is not none {
-    merging.merge_extends(@plant.value, before.history, @history, view.value, record.value)
-  }
+  first_changed = @history.add(record)
+  @checkpoints.go_back_before(@history, first_changed)
 }

@@ -1,0 +1,78 @@
+// Keeps a merge up to date as its history grows. A record that arrives late can change the merge
+// from some point on, so this keeps a few earlier views, and goes back to one from before there.
+import ./history as histories { History }
+import ./merging { is_merge, is_merge_through }
+import ./plant { Plant }
+import ./records { Id, Work }
+import ./views { View }
+
+// Merging one step takes about as long as copying this many of a view's entries.
+const entries_per_step = 16
+
+// The merge of the records as far as `last`, or of none.
+data Checkpoint {
+  view: Frozen<View>,
+  last: Id? = none,
+  // How many checkpoints were kept on the way here, and how many steps were merged since.
+  number: Size = 0,
+  steps: Size = 0,
+}
+
+// `kept` is in the order of the merge, and `latest` is at least as far on as those.
+pub type Checkpoints { kept: List<Checkpoint> = [], latest: Checkpoint? = none }
+
+pub spec fn Checkpoints.are_true_of(self, plant: Plant, history: History) -> Bool {
+  (every checkpoint in @kept { checkpoint.is_true_of(plant, history) })
+    and if @latest is some(latest) { latest.is_true_of(plant, history) } else { true }
+}
+
+spec fn Checkpoint.is_true_of(self, plant: Plant, history: History) -> Bool {
+  is_merge_through(@view.value, plant, history, @last)
+}
+
+pub fn Checkpoints.new() -> Checkpoints { Checkpoints {} }
+
+// Merges the records that come after the last checkpoint, and returns the view of them all.
+pub fn Checkpoints.catch_up(edit self, plant: Plant, history: History) -> Frozen<View> {
+  proved require @are_true_of(plant, history)
+  claim @are_true_of(plant, history) and is_merge(result.value, plant, history)
+
+  var latest = @latest.take() else @last_kept(plant)
+  for id in history.in_order_after(latest.last) {
+    latest.add(plant, history, id)
+
+    // A checkpoint costs a copy of the view, so it has to save at least that much merging.
+    if latest.steps > (plant.roles.size + latest.view.set_aside.size) / entries_per_step {
+      @keep(edit latest)
+    }
+  }
+
+  @latest = latest
+  latest.view
+}
+
+fn Checkpoints.last_kept(self, plant: Plant) -> Checkpoint {
+  @kept.last() else Checkpoint { view: Frozen.of(View.new(plant)) }
+}
+
+fn Checkpoint.add(edit self, plant: Plant, history: History, id: Id) {
+  record = history.record(id)
+  @view.edit_value(view => view.add(plant, record.value, history.rivals.get(id)))
+  @last = id
+  @steps += if record.work is :job(steps) { steps.size } else { 1 }
+}
+
+// A checkpoint replaces the one whose number ends in as many zero bits. That leaves one for each
+// power of two, so they're further apart the older they are.
+fn Checkpoints.keep(edit self, edit checkpoint: Checkpoint) {
+  checkpoint.number += 1
+  checkpoint.steps = 0
+  @kept.retain(other => other.number.trailing_zeros() != checkpoint.number.trailing_zeros())
+  @kept.push(checkpoint)
+}
+
+// Drops the checkpoints that have merged as far as a record.
+pub fn Checkpoints.go_back_before(edit self, history: History, id: Id) {
+  @kept.retain(checkpoint => history.comes_after(id, checkpoint.last))
+  if @latest is some(latest) and not history.comes_after(id, latest.last) { @latest = none }
+}
