@@ -76,3 +76,6 @@ pub fn Checkpoints.go_back_before(edit self, history: History, id: Id) {
   @kept.retain(checkpoint => history.comes_after(id, checkpoint.last))
   if @latest is some(latest) and not history.comes_after(id, latest.last) { @latest = none }
 }
+
+// The latest view is changed in place, so sharing it would cost a copy at the next record.
+pub fn Checkpoints.without_latest(self) -> Checkpoints { Checkpoints { kept: @kept } }

@@ -5,7 +5,7 @@ import ./history { History }
 import ./journals { Journal, PowerCut }
 import ./merging
 import ./network { Network, Packet, Percent, happens }
-import ./nodes { Node }
+import ./nodes { Node, Snapshot }
 import ./plant { Plant }
 import ./records { Author, Id, Work }
 import ./views { View }
@@ -16,7 +16,8 @@ pub data Conditions { seed: Int, faults: network.Faults, crashes: Percent }
 // The chance in each tick that a device's system writes its journal out unasked.
 const write_back: Percent = 25
 
-data Device { node: Node, journal: Journal }
+// The node is a device's memory, and the rest is its disk.
+data Device { node: Node, journal: Journal, snapshot: Snapshot }
 
 pub type Crew {
   devices: List<Device>,
@@ -32,8 +33,9 @@ pub fn Crew.new(size: Size, take plant: Plant, conditions: Conditions) -> Crew {
   shared_plant = Frozen.of(plant)
   devices = List.filled_by(size, author => {
     var journal = Journal.new()
-    node = Node.recover(author, size, shared_plant, edit journal)
-    Device { node, journal }
+    snapshot = Snapshot.new(author, size, shared_plant)
+    node = Node.recover(snapshot, edit journal)
+    Device { node, journal, snapshot }
   })
 
   Crew {
@@ -57,7 +59,9 @@ pub fn Crew.view(edit self, author: Author) -> Frozen<View> {
 
 pub fn Crew.write(edit self, author: Author, work: Work) -> Id {
   edit device = @devices[author]
-  device.node.write(work, edit device.journal) catch PowerCut(_) { panic("the power is on") }
+  id = device.node.write(work, edit device.journal) catch PowerCut(_) { panic("the power is on") }
+  @save(author)
+  id
 }
 
 // Crashes a device while it's saving some work. Returns the record's id if it survived.
@@ -81,10 +85,9 @@ pub fn Crew.write_and_crash(edit self, author: Author, work: Work) -> Id? {
 // Cuts a device's power, and starts it again.
 pub fn Crew.crash(edit self, author: Author) {
   @crashes += 1
-  crew_size = @devices.size
   edit device = @devices[author]
   device.journal.cut_power(@rng.between(0, device.journal.unsynced_bytes()))
-  device.node = Node.recover(author, crew_size, @plant, edit device.journal)
+  device.node = Node.recover(device.snapshot, edit device.journal)
 }
 
 // Runs one tick, in which only the technicians who are `online` can reach each other.
@@ -113,7 +116,9 @@ pub fn Crew.tick(edit self, online: [Author]) {
 }
 
 fn Crew.save(edit self, author: Author) {
-  @devices[author].journal.sync() catch PowerCut(_) { panic("the power is on") }
+  edit device = @devices[author]
+  device.journal.sync() catch PowerCut(_) { panic("the power is on") }
+  device.node.refresh_snapshot(edit device.snapshot, device.journal)
 }
 
 // Runs until these technicians have the same records, and have saved them.

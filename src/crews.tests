@@ -1,5 +1,5 @@
 import ./network { Faults }
-import ./samples { ann, bob, connect, cy, district, first_of }
+import ./samples { ann, bob, connect, cy, district, first_of, ordered }
 
 fn stormy_crew(seed: Int) -> Crew {
   faults = Faults { loss: 50, repeats: 30, max_delay: 6 }
@@ -37,6 +37,44 @@ test "a crash during a save keeps all of the job or none, and says which" {
   }
 
   expect 0 < kept < 300
+}
+
+// A node that has read all of a device's journal, and no snapshot.
+fn Crew.reread(self, author: Author) -> Node {
+  var journal = copy @devices[author].journal
+  Node.recover(Snapshot.new(author, 3, @plant), edit journal)
+}
+
+test "a device that restarts from a snapshot knows just what its journal kept" (seed: Int) {
+  var crew = stormy_crew(seed), rng = random.new(seed)
+  for _ in 0..30 {
+    writer = rng.below(3)
+    work = samples.found(none, 5, rng.between(6, 7))
+    if rng.chance(0.3) {
+      _ = crew.write_and_crash(writer, work)
+    } else {
+      _ = crew.write(writer, work)
+    }
+
+    for _ in 0..rng.below(8) { crew.tick(crew.everybody()) }
+
+    author = rng.below(3)
+    _ = crew.view(author)
+    crew.crash(author)
+    var reread = crew.reread(author)
+    expect crew.view(author) == reread.view() and crew.history(author) == reread.history
+  }
+}
+
+test "a restart only has the end of a long journal to read" {
+  var crew = stormy_crew(1)
+  for _ in 0..2000 { _ = crew.write(ann, ordered(0, none)) }
+  crew.sync([ann, bob])
+  for author in [ann, bob] {
+    expect crew.devices[author].snapshot.node.history.version().count(ann) > 1990
+    crew.crash(author)
+    expect crew.history(author).version().count(ann) == 2000
+  }
 }
 
 test "a sync ends even if nearly everything is lost and every tick is a crash" {

@@ -5,8 +5,11 @@ import ./records { Record }
 
 pub data PowerCut {}
 
-pub type Journal { contents: List<u8> = [], synced_bytes: Size = 0, is_failing: Bool = false }
-  where synced_bytes <= contents.size
+pub type Journal {
+  contents: List<u8> = [],
+  pub readonly synced_bytes: Size = 0,
+  is_failing: Bool = false,
+} where synced_bytes <= contents.size
 
 pub fn Journal.new() -> Journal { Journal {} }
 
@@ -25,9 +28,12 @@ pub fn Journal.sync(edit self) {
   @synced_bytes = @contents.size
 }
 
-// Returns the whole records, and drops a torn one from the end so that more can be added.
-pub fn Journal.recover(edit self) -> List<Record> {
-  var records = List<Record>(), at = 0, whole_bytes = 0
+// Returns the whole records from `start` on, and drops a torn one from the end so that more can be
+// added. A record has to begin at that byte, unless it's the end.
+pub fn Journal.recover(edit self, start: Size = 0) -> List<Record> {
+  require start <= @synced_bytes
+
+  var records = List<Record>(), at: Int = start, whole_bytes: Int = start
   while bytes.try_decode_at<Record>(@contents, edit at) is some(record) {
     records.push(record)
     whole_bytes = at

@@ -40,16 +40,36 @@ pub type Node {
     }
   }
 
-pub fn Node.recover(
-  author: Author,
-  crew_size: Size,
-  plant: Frozen<Plant>,
-  edit journal: Journal,
-) -> Node {
+// What a node had made of the first bytes of its journal, so that a restart needn't read those.
+pub type Snapshot { pub readonly node: Node, journal_bytes: Size = 0 }
+
+// A snapshot costs more as the history grows, so the next waits for the journal to grow by one part
+// in this many.
+const snapshot_ratio = 512
+
+// What's on the disk of a device that has never run.
+pub fn Snapshot.new(author: Author, crew_size: Size, plant: Frozen<Plant>) -> Snapshot {
   require author < crew_size
 
-  var node = Node { history: History.new(crew_size), author, plant }
-  for record in take journal.recover() { node.take_in(Frozen.of(record)) }
+  Snapshot { node: Node { history: History.new(crew_size), author, plant } }
+}
+
+// Replaces the snapshot, if enough has been written since it was taken.
+pub fn Node.refresh_snapshot(self, edit snapshot: Snapshot, journal: Journal) {
+  // A snapshot mustn't hold a record that a power cut could still take from the journal.
+  proved require journal.unsynced_bytes() == 0
+
+  if journal.synced_bytes - snapshot.journal_bytes <= snapshot.journal_bytes / snapshot_ratio {
+    return
+  }
+
+  node = Node { ..self, checkpoints: @checkpoints.without_latest() }
+  snapshot = Snapshot { node, journal_bytes: journal.synced_bytes }
+}
+
+pub fn Node.recover(snapshot: Snapshot, edit journal: Journal) -> Node {
+  var node = snapshot.node
+  for record in take journal.recover(snapshot.journal_bytes) { node.take_in(Frozen.of(record)) }
   node
 }
 

@@ -4,7 +4,7 @@ import ./samples { ann, bob, connect, cy, disconnect, district, first_of, found,
 data Device { node: Node, journal: Journal }
 
 fn boot(author: Author, take journal: Journal = Journal.new()) -> Device {
-  node = Node.recover(author, 3, Frozen.of(district()), edit journal)
+  node = Node.recover(Snapshot.new(author, 3, Frozen.of(district())), edit journal)
   Device { node, journal }
 }
 
@@ -92,6 +92,23 @@ test "a record that came early outlives a crash once it's on disk" {
   second.crash()
   second.receive(replies[0])
   expect second.node.history == first.node.history
+}
+
+test "a snapshot keeps an early record, and none that came after the last flush" {
+  var first = boot(ann), second = boot(bob), snapshot = Snapshot.new(bob, 3, Frozen.of(district()))
+  for number in 0..3 { first.write(ordered(number, none)) }
+  replies = first.receive(second.node.greeting())
+
+  second.receive(replies[1])
+  second.journal.sync()
+  second.node.refresh_snapshot(edit snapshot, second.journal)
+  expect snapshot.node.early.size == 1
+  second.receive(replies[0])
+  second.journal.sync()
+  second.receive(replies[2])
+
+  second.journal.cut_power(second.journal.unsynced_bytes() - 1)
+  expect Node.recover(snapshot, edit second.journal).history.version().counts == [2, 0, 0]
 }
 
 test "nobody hears of a job whose save didn't finish" {
