@@ -26,7 +26,12 @@ fn Chain.entry(self, index: Size) -> read Entry {
   @full_pages[page].value[index % page_size]
 }
 
-pub fn Chain.record(self, index: Size) -> read Frozen<Record> { @entry(index).record }
+pub fn Chain.record(self, index: Size) -> read Frozen<Record> {
+  require index < @size()
+  claim never panics
+
+  @entry(index).record
+}
 
 pub fn Chain.depth(self, index: Size) -> Int {
   claim result == @record(index).seen.total()

@@ -1,9 +1,9 @@
 // Keeps a merge up to date as its history grows. A record that arrives late can change the merge
 // from some point on, so this keeps a few earlier views, and goes back to one from before there.
-import ./history as histories { History }
+import ./history as histories { History, is_after }
 import ./merging { is_merge, is_merge_through }
 import ./plant { Plant }
-import ./records { Id, Work }
+import ./records { Id }
 import ./views { View }
 
 // Merging one step takes about as long as copying this many of a view's entries.
@@ -37,8 +37,14 @@ pub fn Checkpoints.catch_up(edit self, plant: Plant, history: History) -> Frozen
   proved require @are_true_of(plant, history)
   claim @are_true_of(plant, history) and is_merge(result.value, plant, history)
 
+  proof merging.merge_starts(plant, history)
   var latest = @latest.take() else @last_kept(plant)
-  for id in history.in_order_after(latest.last) {
+  spec start = latest.last
+  rest = history.in_order_after(latest.last)
+  for at, id in rest {
+    invariant @are_true_of(plant, history) and latest.is_true_of(plant, history)
+    invariant latest.last == if at == 0 { start } else { rest[at - 1] }
+
     latest.add(plant, history, id)
 
     // A checkpoint costs a copy of the view, so it has to save at least that much merging.
@@ -47,6 +53,7 @@ pub fn Checkpoints.catch_up(edit self, plant: Plant, history: History) -> Frozen
     }
   }
 
+  proof merging.merge_ends(latest.view.value, plant, history, latest.last)
   @latest = latest
   latest.view
 }
@@ -56,6 +63,10 @@ fn Checkpoints.last_kept(self, plant: Plant) -> Checkpoint {
 }
 
 fn Checkpoint.add(edit self, plant: Plant, history: History, id: Id) {
+  proved require @is_true_of(plant, history), merging.is_next(history, id, @last)
+  claim @is_true_of(plant, history) and @last == id
+
+  proof merging.merge_extends(@view.value, plant, history, @last, id)
   record = history.record(id)
   @view.edit_value(view => view.add(plant, record.value, history.rivals.get(id)))
   @last = id
@@ -75,6 +86,19 @@ fn Checkpoints.keep(edit self, edit checkpoint: Checkpoint) {
 pub fn Checkpoints.go_back_before(edit self, history: History, id: Id) {
   @kept.retain(checkpoint => history.comes_after(id, checkpoint.last))
   if @latest is some(latest) and not history.comes_after(id, latest.last) { @latest = none }
+}
+
+// A checkpoint stays true if it stops short of the first record that has changed.
+pub proof fn earlier_ones_stay_true(plant: Plant, earlier: History, later: History, first: Id) {
+  require histories.agree_before(earlier, later, first)
+
+  claim every checkpoint: Checkpoint {
+    if checkpoint.is_true_of(plant, earlier) and is_after(later.chains, first, checkpoint.last) {
+      checkpoint.is_true_of(plant, later)
+    }
+  } by {
+    merging.merge_stands(checkpoint.view.value, plant, earlier, later, checkpoint.last, first)
+  }
 }
 
 // The latest view is changed in place, so sharing it would cost a copy at the next record.

@@ -1,4 +1,4 @@
-import ./records { Record }
+import ./records { Record, Work }
 import ./samples { ann, bob, connect, disconnect, district, found, ordered, written }
 
 data Merger { plant: Plant, history: History, checkpoints: Checkpoints }

@@ -27,50 +27,84 @@ pub proof fn same_records_same_view(
   }
 }
 
-// A record that knows of all the others clashes with none, and comes last in the merge.
-pub proof fn merge_extends(
-  plant: Plant,
-  before: History,
-  after: History,
-  view: View,
-  record: Record,
-) {
-  require is_merge(view, plant, before), is_version_of(before.chains, record.seen)
-  require every id: Id {
-    filed(after.chains, id) == if id == record.id() { record } else { filed(before.chains, id) }
+pub proof fn merge_starts(plant: Plant, history: History) {
+  claim is_merge_through(View.new(plant), plant, history, none)
+
+  replay_is_merge(View.new(plant), plant, history, [], none)
+}
+
+// Adding the record that comes next takes a merge as far as that record.
+pub proof fn merge_extends(view: View, plant: Plant, history: History, last: Id?, id: Id) {
+  require is_merge_through(view, plant, history, last), is_next(history, id, last)
+
+  claim if filed(history.chains, id) is some(record)
+      and added(view, plant, record, history.rivals.get(id)) is some(next) {
+    is_merge_through(next, plant, history, id)
   }
 
-  claim if added(view, plant, record, none) is some(next) { is_merge(next, plant, after) }
-
-  last = record.id()
-  prove filed(after.chains, last) == record and filed(before.chains, last) is none
-  prove every a: Id {
-    every b: Id { clash(after.chains, a, b) == clash(before.chains, a, b) }
-  }
-
-  prove after.rivals.get(last) is none
-  prove every id: Id {
-    if before.has(id) { ranks_below(after.chains, id, last) }
-  } by {
-    histories.knowing_all_is_deepest(before, record.seen, id)
-  }
-
-  if added(view, plant, record, none) is some(next) {
+  if filed(history.chains, id) is some(record)
+      and added(view, plant, record, history.rivals.get(id)) is some(next) {
     prove every order: Order {
-      if is_order(before.chains, order.ids) and replays_to(view, plant, before, order.ids) {
-        is_merge(next, plant, after)
+      if is_order_through(history.chains, order.ids, last)
+          and replays_to(view, plant, history, order.ids) {
+        is_merge_through(next, plant, history, id)
       }
     } by {
-      same_replay(plant, before, after, order.ids)
-      replay_is_merge(next, plant, after, order.ids + [last])
+      replay_is_merge(next, plant, history, order.ids + [id], id)
     }
   }
 }
 
-proof fn replay_is_merge(view: View, plant: Plant, history: History, ids: [Id]) {
-  require is_order(history.chains, ids), replays_to(view, plant, history, ids)
+pub spec fn is_next(history: History, id: Id, last: Id?) -> Bool {
+  history.has(id) and is_after(history.chains, id, last) and every other: Id {
+    if history.has(other) and is_after(history.chains, other, last) {
+      not ranks_below(history.chains, other, id)
+    }
+  }
+}
+
+pub proof fn merge_ends(view: View, plant: Plant, history: History, last: Id?) {
+  require is_merge_through(view, plant, history, last)
+  require every id: Id {
+    if history.has(id) { not is_after(history.chains, id, last) }
+  }
 
   claim is_merge(view, plant, history)
+
+  prove every order: Order {
+    if is_order_through(history.chains, order.ids, last) { is_order(history.chains, order.ids) }
+  }
+}
+
+// What was merged ahead of the first change to a history needn't be merged again.
+pub proof fn merge_stands(
+  view: View,
+  plant: Plant,
+  earlier: History,
+  later: History,
+  last: Id?,
+  first: Id,
+) {
+  require is_merge_through(view, plant, earlier, last)
+  require histories.agree_before(earlier, later, first), is_after(later.chains, first, last)
+
+  claim is_merge_through(view, plant, later, last)
+
+  prove every order: Order {
+    if is_order_through(earlier.chains, order.ids, last)
+        and replays_to(view, plant, earlier, order.ids) {
+      is_merge_through(view, plant, later, last)
+    }
+  } by {
+    same_replay(plant, earlier, later, order.ids)
+    replay_is_merge(view, plant, later, order.ids, last)
+  }
+}
+
+proof fn replay_is_merge(view: View, plant: Plant, history: History, ids: [Id], last: Id?) {
+  require is_order_through(history.chains, ids, last), replays_to(view, plant, history, ids)
+
+  claim is_merge_through(view, plant, history, last)
 }
 
 proof fn same_replay(plant: Plant, a: History, b: History, order: [Id]) {

@@ -27,7 +27,9 @@ pub type Crew {
   pub readonly network: Network,
   pub readonly crashes: Int = 0,
 }
-  claim every device in @devices { identical(device.node.plant, @plant) }
+  claim every device in @devices {
+    identical(device.node.plant, @plant) and identical(device.snapshot.node.plant, @plant)
+  }
 
 pub fn Crew.new(size: Size, take plant: Plant, conditions: Conditions) -> Crew {
   shared_plant = Frozen.of(plant)

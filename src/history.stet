@@ -173,6 +173,19 @@ spec fn is_ascending(ids: [Id]) -> Bool {
   }
 }
 
+// Whether a history has only grown, and only from the record `first` on in the order of the merge.
+pub spec fn agree_before(earlier: History, later: History, first: Id) -> Bool {
+  later.has(first) and every id: Id {
+    (not earlier.has(id) or filed(later.chains, id) == filed(earlier.chains, id))
+      and if ranks_below(later.chains, id, first) {
+        filed(later.chains, id) == filed(earlier.chains, id)
+          and later.rivals.get(id) == earlier.rivals.get(id)
+      } else {
+        true
+      }
+  }
+}
+
 // Returns the first record that has to be merged afresh: this one, or one that it clashes with.
 pub fn History.add(edit self, record: Frozen<Record>) -> ignorable Id {
   proved require @can_take(record.value)
@@ -180,6 +193,8 @@ pub fn History.add(edit self, record: Frozen<Record>) -> ignorable Id {
   claim every id: Id {
     filed(@chains, id) == if id == record.id() { record.value } else { filed(old @chains, id) }
   }
+
+  claim agree_before(old self, self, result)
 
   // No record that's here knows of the new one, so those that it doesn't know of are concurrent.
   id = record.id()
@@ -212,6 +227,10 @@ pub fn History.add(edit self, record: Frozen<Record>) -> ignorable Id {
 }
 
 fn History.first_of(self, id: Id, others: [Id]) -> Id {
+  claim result == id or others.has(result)
+  claim not ranks_below(@chains, id, result)
+  claim every other in others { not ranks_below(@chains, other, result) }
+
   var first = id
   for other in others {
     if @comes_after(first, other) { first = other }
@@ -254,12 +273,17 @@ pub fn History.in_order(self) -> List<Id> {
 
 // Whether a record is merged after `last`. Every record comes after none.
 pub fn History.comes_after(self, id: Id, last: Id?) -> Bool {
+  claim result == is_after(@chains, id, last)
+
   other = last else return true
   (@depth(other), other) < (@depth(id), id)
 }
 
 // The rest of `in_order`. This doesn't go through the records that it leaves out.
 pub fn History.in_order_after(self, last: Id?) -> List<Id> {
+  claim every id: Id { result.has(id) == (@has(id) and is_after(@chains, id, last)) }
+  claim is_ranked(@chains, result)
+
   counts = List.filled_by(@chains.size, author => @count_through(author, last))
   var ids = @missing_from(Version { counts })
   ids.sort_by_int(id => @depth(id))
@@ -268,8 +292,27 @@ pub fn History.in_order_after(self, last: Id?) -> List<Id> {
 
 // How many of an author's records don't come after `last`.
 fn History.count_through(self, author: Author, last: Id?) -> Size {
+  claim every id: Id {
+    if id.author == author and @has(id) { is_after(@chains, id, last) == (id.index >= result) }
+  }
+
   var count = @chains[author].size()
-  while count > 0 and @comes_after(Id { author, index: count - 1 }, last) { count -= 1 }
+  while count > 0 and @comes_after(Id { author, index: count - 1 }, last) {
+    invariant count <= @chains[author].size()
+    invariant every id: Id {
+      if id.author == author and @has(id) and id.index >= count { is_after(@chains, id, last) }
+    }
+
+    count -= 1
+  }
+
+  // An author had all of their own earlier records, so those are merged earlier still.
+  prove every id: Id {
+    if id.author == author and id.index < count - 1 {
+      had(@chains, Id { author, index: count - 1 }, id)
+    }
+  }
+
   count
 }
 

@@ -2,7 +2,7 @@
 part convergence, disputes, service
 
 import ./history as histories {
-  History, clash, filed, had, is_order, is_order_through, is_version_of, ranks_below,
+  History, clash, filed, had, is_after, is_order, is_order_through, ranks_below,
 }
 import ./orders { Standing }
 import ./plant { Plant }

@@ -1,5 +1,5 @@
 // The rules that each technician's device follows. A node holds only what's in memory, so a crash
-// loses all of it, and the next one starts from the journal.
+// loses all of it, and the next one starts from the disk's snapshot and journal.
 //
 // Nodes sync by gossip: one says which records it has, and its peer sends each of the others. No
 // message is acknowledged or retried, since the next round makes up for whatever was lost.
@@ -41,6 +41,7 @@ pub type Node {
   }
 
 // What a node had made of the first bytes of its journal, so that a restart needn't read those.
+// The simulated disk holds this as a value, and replaces it all at once, as a rename would.
 pub type Snapshot { pub readonly node: Node, journal_bytes: Size = 0 }
 
 // A snapshot costs more as the history grows, so the next waits for the journal to grow by one part
@@ -181,4 +182,5 @@ fn Node.adopt(edit self, record: Frozen<Record>) {
 
   first_changed = @history.add(record)
   @checkpoints.go_back_before(@history, first_changed)
+  proof checkpoints.earlier_ones_stay_true(@plant.value, old @history, @history, first_changed)
 }
