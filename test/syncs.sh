@@ -1,8 +1,7 @@
 #!/bin/sh
 # Runs the built program, $PROGRAM, on a long script with many syncs, and so with many crashes.
-# $JOBS is a multiple of 4,000. slow/syncs.sh runs this at the size that README.md gives.
 set -eu
-jobs=${JOBS:-4000}
+jobs=12000
 
 # Eight technicians take turns to install and remove 2,000 lines, and sync after every 48 jobs.
 awk -v jobs="$jobs" 'BEGIN {
