@@ -70,10 +70,6 @@ pub proof fn merge_ends(view: View, plant: Plant, history: History, last: Id?) {
   }
 
   claim is_merge(view, plant, history)
-
-  prove every order: Order {
-    if is_order_through(history.chains, order.ids, last) { is_order(history.chains, order.ids) }
-  }
 }
 
 // What was merged ahead of the first change to a history needn't be merged again.

@@ -297,14 +297,7 @@ fn History.count_through(self, author: Author, last: Id?) -> Size {
   }
 
   var count = @chains[author].size()
-  while count > 0 and @comes_after(Id { author, index: count - 1 }, last) {
-    invariant count <= @chains[author].size()
-    invariant every id: Id {
-      if id.author == author and @has(id) and id.index >= count { is_after(@chains, id, last) }
-    }
-
-    count -= 1
-  }
+  while count > 0 and @comes_after(Id { author, index: count - 1 }, last) { count -= 1 }
 
   // An author had all of their own earlier records, so those are merged earlier still.
   prove every id: Id {

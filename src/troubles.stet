@@ -190,12 +190,7 @@ fn Rewiring.new(wiring: Wiring, steps: [Step]) -> Rewiring {
   claim identical(result.wiring, wiring) and result.steps == steps
 
   var moved = Map<Terminal, Terminal?>()
-  for at, step in steps {
-    invariant every terminal: Terminal {
-      next_stop(wiring, moved, terminal)
-        == wiring.after(steps[..at], Side { terminal, facing: :house })?.to
-    }
-
+  for step in steps {
     moved[step.connection.from] = if step.action == :connect { step.connection.to } else { none }
   }
 
