@@ -8,9 +8,11 @@ const page_size = 32
 type Entry { record: Frozen<Record>, depth: Int }
   claim @depth == @record.seen.total()
 
-pub type Chain { full_pages: List<Frozen<List<Entry>>> = [], last_page: List<Entry> = [] }
-  claim every page in @full_pages { page.value.size == page_size }
-  claim @last_page.size < page_size
+type Page = Frozen<List<Entry>>
+
+pub type Chain { full_pages: Frozen<List<Page>> = Frozen.of([]), last_page: Page = Frozen.of([]) }
+  claim every page in @full_pages.value { page.value.size == page_size }
+  claim @last_page.value.size < page_size
 
 pub fn Chain.new() -> Chain {
   claim result.size() == 0
@@ -18,12 +20,12 @@ pub fn Chain.new() -> Chain {
   Chain {}
 }
 
-pub fn Chain.size(self) -> Size { @full_pages.size * page_size + @last_page.size }
+pub fn Chain.size(self) -> Size { @full_pages.value.size * page_size + @last_page.value.size }
 
 fn Chain.entry(self, index: Size) -> read Entry {
   page = index / page_size
-  if page == @full_pages.size { return @last_page[index % page_size] }
-  @full_pages[page].value[index % page_size]
+  if page == @full_pages.value.size { return @last_page.value[index % page_size] }
+  @full_pages.value[page].value[index % page_size]
 }
 
 pub fn Chain.record(self, index: Size) -> read Frozen<Record> {
@@ -43,6 +45,9 @@ pub fn Chain.push(edit self, record: Frozen<Record>) {
   claim @size() == (old self).size() + 1 and @record((old self).size()) == record
   claim every index in 0..(old self).size() { @record(index) == (old self).record(index) }
 
-  @last_page.push(Entry { record, depth: record.rank().depth })
-  if @last_page.size == page_size { @full_pages.push(Frozen.of(replace(edit @last_page, []))) }
+  @last_page.edit_value(page => page.push(Entry { record, depth: record.rank().depth }))
+  if @last_page.value.size == page_size {
+    full_page = replace(edit @last_page, Frozen.of([]))
+    @full_pages.edit_value(pages => pages.push(full_page))
+  }
 }
