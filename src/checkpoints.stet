@@ -101,5 +101,8 @@ pub proof fn earlier_ones_stay_true(plant: Plant, earlier: History, later: Histo
   }
 }
 
+// The last record that a kept checkpoint has merged.
+pub fn Checkpoints.kept_through(self) -> Id? { (try @kept.last()).last }
+
 // The latest view is changed in place, so sharing it would cost a copy at the next record.
 pub fn Checkpoints.without_latest(self) -> Checkpoints { Checkpoints { kept: @kept } }

@@ -55,14 +55,15 @@ pub fn Snapshot.new(author: Author, crew_size: Size, plant: Frozen<Plant>) -> Sn
   Snapshot { node: Node { history: History.new(crew_size), author, plant } }
 }
 
-// Replaces the snapshot, if enough has been written since it was taken.
+// Replaces the snapshot, if enough has been written or merged since it was taken.
 pub fn Node.refresh_snapshot(self, edit snapshot: Snapshot, journal: Journal) {
   // A snapshot mustn't hold a record that a power cut could still take from the journal.
   proved require journal.unsynced_bytes() == 0
 
-  if journal.synced_bytes - snapshot.journal_bytes <= snapshot.journal_bytes / snapshot_ratio {
-    return
-  }
+  new_bytes = journal.synced_bytes - snapshot.journal_bytes
+  is_due = new_bytes > snapshot.journal_bytes / snapshot_ratio
+    or @checkpoints.kept_through() != snapshot.node.checkpoints.kept_through()
+  if not is_due { return }
 
   node = Node { ..self, checkpoints: @checkpoints.without_latest() }
   snapshot = Snapshot { node, journal_bytes: journal.synced_bytes }

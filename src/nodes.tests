@@ -111,6 +111,15 @@ test "a snapshot keeps an early record, and none that came after the last flush"
   expect Node.recover(snapshot, edit second.journal).history.version().counts == [2, 0, 0]
 }
 
+test "a new checkpoint is saved even if the journal hasn't grown, so that it outlives a crash" {
+  var device = boot(ann), snapshot = Snapshot.new(ann, 3, Frozen.of(district()))
+  id = device.write(:job([connect(2, 5)]))
+  device.node.refresh_snapshot(edit snapshot, device.journal)
+  _ = device.node.view()
+  device.node.refresh_snapshot(edit snapshot, device.journal)
+  expect Node.recover(snapshot, edit device.journal).checkpoints.kept_through() == id
+}
+
 test "nobody hears of a job whose save didn't finish" {
   var first = boot(ann), second = boot(bob)
   first.journal.start_failing()
