@@ -198,8 +198,7 @@ pub fn History.add(edit self, record: Frozen<Record>) -> ignorable Id {
 
   // No record that's here knows of the new one, so those that it doesn't know of are concurrent.
   id = record.id()
-  rivals =
-    @missing_from(record.seen).filter(other => record.work.conflicts_with(@record(other).work))
+  rivals = @unseen_conflicts(record.value)
   prove every other: Id {
     if filed(@chains, other) is some(known) { not known.seen.has(id) }
   }
@@ -224,6 +223,34 @@ pub fn History.add(edit self, record: Frozen<Record>) -> ignorable Id {
 
   note_clashes(edit @rivals, id, rivals)
   @first_of(id, rivals)
+}
+
+// Lists the records that conflict with this one, of those that its author didn't have.
+fn History.unseen_conflicts(self, record: Record) -> List<Id> {
+  claim every id: Id { result.has(id) == is_unseen_conflict(@chains, record, id) }
+
+  var conflicts = List<Id>()
+  for author, chain in @chains {
+    for index in record.seen.count(author)..chain.size() {
+      invariant every id: Id {
+        conflicts.has(id)
+          == (is_unseen_conflict(@chains, record, id)
+            and (id.author < author or (id.author == author and id.index < index)))
+      }
+
+      if record.work.conflicts_with(chain.record(index).work) {
+        conflicts.push(Id { author, index })
+      }
+    }
+  }
+
+  conflicts
+}
+
+spec fn is_unseen_conflict(chains: [Chain], record: Record, id: Id) -> Bool {
+  filed(chains, id) is some(other)
+    and not record.seen.has(id)
+    and record.work.is_at_odds_with(other.work)
 }
 
 fn History.first_of(self, id: Id, others: [Id]) -> Id {
