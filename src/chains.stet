@@ -10,7 +10,13 @@ type Entry { record: Frozen<Record>, depth: Int }
 
 type Page = Frozen<List<Entry>>
 
-pub type Chain { full_pages: Frozen<List<Page>> = Frozen.of([]), last_page: Page = Frozen.of([]) }
+pub type Chain {
+  full_pages: Frozen<List<Page>> = Frozen.of([]),
+  last_page: Page = Frozen.of([]),
+  // Every greeting asks for each chain's size, which would be slow to read from the pages.
+  count: Size = 0,
+}
+  claim @count == @full_pages.value.size * page_size + @last_page.value.size
   claim every page in @full_pages.value { page.value.size == page_size }
   claim @last_page.value.size < page_size
 
@@ -20,7 +26,7 @@ pub fn Chain.new() -> Chain {
   Chain {}
 }
 
-pub fn Chain.size(self) -> Size { @full_pages.value.size * page_size + @last_page.value.size }
+pub fn Chain.size(self) -> Size { @count }
 
 fn Chain.entry(self, index: Size) -> read Entry {
   page = index / page_size
@@ -45,6 +51,7 @@ pub fn Chain.push(edit self, record: Frozen<Record>) {
   claim @size() == (old self).size() + 1 and @record((old self).size()) == record
   claim every index in 0..(old self).size() { @record(index) == (old self).record(index) }
 
+  @count += 1
   @last_page.edit_value(page => page.push(Entry { record, depth: record.rank().depth }))
   if @last_page.value.size == page_size {
     full_page = replace(edit @last_page, Frozen.of([]))
