@@ -1,10 +1,7 @@
 # Notes
 
 ## Open questions about the spec
-- Should a dead run be offered if it has a disputed terminal? The ticket for `Spare once cleared:`
-  makes no exception, but SPEC.md never lets that terminal be offered. So the whole run is left out
-  until it's been inspected, since the rest of it may really carry a number. That's so even if only
-  its house is disputed, as a device would refuse the job that clears the run.
+None.
 
 ## Rules that must always hold
 1. Each side of a terminal has at most one accepted connection.
@@ -18,6 +15,7 @@
    carries no number, provided that all work was recorded and observations were right.
 6. Technicians who have the same records see the same thing, in whatever order those arrived.
 7. Work that a device has confirmed is never lost, whatever crashes or goes missing on the network.
+   A restarted device knows only what its disk kept.
 8. When an accepted observation finds a wire to a pair that the records had unconnected, that pair is
    listed to inspect, and any line through it is uncertain, until somebody has seen its other side.
 9. Correctly inspecting whatever is listed, round after round, always ends with nothing left to
@@ -100,4 +98,6 @@
 - A script's lines may end with LF, CR LF or CR.
 - A script is read in full first, so one with a mistake prints only that mistake.
 - `--loss` stops at 99, or a sync would never end. `--delay` stops at 100 ticks.
-- The program has to handle months of work by tens of technicians. Nodes save no snapshots.
+- The program has to handle months of work by a crew of about 30, in the times that README.md
+  promises.
+- A snapshot only saves time. It never changes a story, a report or a `Network:` line.

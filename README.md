@@ -84,7 +84,8 @@ number gets the first of these rows that applies, if any:
 | It has no house, and its line is certain and reaches one | `unordered  0101  reaches inn` |
 
 A device only protects what it knows of. A job whose author hadn't heard of an order is still
-accepted, and any number that it cuts off is listed.
+accepted, and any number that it cuts off is listed. Nor is a line protected while the job that
+connected it is set aside, or once its order is replaced by one for another house.
 
 With `simulate --orders`, the town's wired lines start out served. Technicians give a number the
 first house that's waiting, so two of them sometimes order the same one.
@@ -103,6 +104,9 @@ there. With no rows, the section is left out.
 
 A run isn't offered while any of its terminals is disputed, even just its house. Orders make no
 difference.
+
+An offered run may be reached by a wire that nobody has recorded yet, and clearing it would then cut
+that line.
 
 ## What's proved
 A *record* is a job, an observation or an order, and its author *had* every record that was on their
@@ -132,7 +136,8 @@ As one record is merged (src/views.stet):
   that way (src/merging.stet). That's why rounds of inspection end, but whole rounds are only
   tested.
 
-Of every view that a node gives (src/merging.stet, src/nodes.stet, src/crews.stet):
+Of every view that a node gives, even one that's built on an earlier view or a snapshot
+(src/merging.stet, src/checkpoints.stet, src/nodes.stet, src/crews.stet):
 - A node finds every clash among its records, and makes none up. It merges each record after all
   that its author had (src/history.stet).
 - Records that clash are both set aside. Each side that they touch stays in doubt until there's a
@@ -184,10 +189,11 @@ sync is only tested, and unrecorded work or a mistaken observation can make it f
 - A dead run that's offered really runs that way, and no number really reaches any of it
   (src/dead_runs.stet).
 
-Of saving, to a device's simulated disk, which is its *journal*:
+Of saving, to a device's simulated disk, which holds its *journal* of records and a snapshot:
 - A node confirms its own work, or tells others of it, only after it has written that record to its
   journal and flushed it. A running node never drops or changes a record that it has merged
   (src/nodes.stet).
+- A snapshot is only taken when all of the journal has been flushed (src/nodes.stet).
 - A power cut keeps the bytes that were flushed (src/journals.stet). Reading them back afterward is
   only tested.
 
@@ -214,28 +220,42 @@ src/merging.tests tries these on generated days, and `simulate` checks the first
 - Each record is said to put the right lines in doubt, and the printed report agrees with the view
   about what's disputed.
 
-Other tests cover reading a script, which names are refused, the rest of a report's wording, and
-that a trace or a search for a ring ends.
+Other tests cover reading a script, which names are refused, the rest of a report's wording, that a
+trace or a search for a ring ends, and that a device which restarts from a snapshot knows just what
+it would from its whole journal. test/habits.sh checks the speed of months of mixed work.
 
 ## Size
-Everything is in memory. A script of 100,000 jobs by one technician takes about 2 s and 270 MB. Time
-grows with the square of the work that's done concurrently: two technicians with 10,000 unsynced
-jobs each take 6 s. It also grows with the square of a simulated day: 5,000 visits by 8 technicians
-to 1,000 lines take 18 s.
+Everything is in memory. A node keeps a few earlier views, so when a record arrives late, it only
+merges again from before the first one that's affected. A device also saves snapshots, so after a
+crash it only reads the end of its journal. The simulated disk holds a snapshot as a value and not as
+bytes, so these times leave out what a real disk would take over that.
 
-A script with many syncs also takes time in the square of its length. A node merges everything again
-after it hears of concurrent work, and reads its whole journal after each crash. With 8 technicians,
-2,000 lines and 12,000 jobs that don't clash, and a sync after every 48 jobs, runs have taken from 9
-to 43 s, or from 3 to 7 s with `--crashes 0`. slow/syncs.sh runs one, in about 40 MB. With 20
-technicians who each do 10 jobs between syncs, 60 syncs take 21 s, and 250 take 6 minutes, or 1
-minute with `--crashes 0`.
+The first three scripts here have to take 30 s at most, and test/months.sh checks that. Such times
+are only promised for crews of about 30.
 
-Serving all 2,000 lines makes no noticeable difference to 12,000 jobs that move them. To protect its
+| Script, with no clashes | Default options | `--crashes 0` |
+|-|-|-|
+| An office and 30 technicians do 36,000 jobs, and all sync after every 300 | 8 s, 470 MB | 7 s, 450 MB |
+| The same, but each syncs with the office after each job | 8 s, 550 MB | 4 s, 440 MB |
+| Two of 30 each move 2,000 lines in one job, and 120 small jobs and syncs follow | 0.1 s, 30 MB | 0.1 s, 30 MB |
+| An office and 30 technicians do 36,000 jobs, and all sync after each | 42 s, 810 MB | 9 s, 450 MB |
+| An office and 90 technicians do 54,000 jobs, and all sync after each | 9 minutes, 7 GB | 80 s, 2 GB |
+
+**Harsh networks are slow,** since every message and crash is simulated, and nothing is printed until
+the end. The first script takes 90 s with `--loss 90`, 33 s with `--crashes 30`, and over 3 minutes
+with both and `--delay 20`.
+
+Time also grows with the square of the work that's done concurrently, so long spells offline are
+slow too. Two technicians with 10,000 unsynced jobs each take 5 s, while 100,000 jobs by one take
+under a second and 250 MB. A simulated day of 5,000 visits by 8 technicians to 1,000 lines takes
+half a second.
+
+Serving 2,000 lines makes no noticeable difference to 12,000 jobs that move them. To protect its
 customers, a job traces just the lines that it takes a wire from, so it costs as much as those are
 long.
 
 Finding dead runs takes time in proportion to the district. A script that reports 400,000 pairs on
-dead wiring takes under a second and 250 MB.
+dead wiring takes about a second and 250 MB.
 
 Memory grows with the cube of the crew, if they all work. With one job each, 300 technicians take
-430 MB, and 1,000 take 10 GB and 40 s.
+70 MB, and 1,000 take 1.5 GB and 30 s.

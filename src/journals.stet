@@ -1,5 +1,5 @@
-// A simulated disk that holds one device's records, and is all that outlives a crash. A power cut
-// keeps what was synced, and tears the rest at any byte.
+// The file of records on a device's simulated disk. A power cut keeps what was synced, and tears
+// the rest at any byte.
 import bytes
 import ./records { Record }
 
