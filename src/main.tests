@@ -7,11 +7,16 @@ const example_story: [u8] = embed "../test/claimed-twice.out"
 
 pub fn with_tool(scene: fn()) { scenarios.run(main, autostart: false, files: [], scene) }
 
-// All that a successful run prints, apart from its count of messages.
-pub fn story(arguments: Str, input: Str) -> Text {
+// All that a successful run prints.
+pub fn output(arguments: Str, input: Str) -> Text {
   result = run_command(arguments, input: input)
   expect result.exit_code == 0 and result.stderr == ""
-  result.stdout.cut_text("Network: ").0
+  result.stdout
+}
+
+// The same, without its `Network:` line.
+pub fn story(arguments: Str, input: Str) -> Text {
+  output(arguments, input).cut_text("Network: ").0
 }
 
 // What a run gives for a bad script or option.
@@ -50,8 +55,13 @@ test "bad input is refused before anything is played" with scenarios {
       """
 
     expect run_command("run -", input: script) == refusal("line 6: there's no technician named di")
+    expect run_command("run -", input: "technicians ann\npairs elm/1\nshow ann\npairs elm/2\n")
+      == refusal("line 4: the district has to be described before anything happens in it")
     expect run_command("run x") == refusal("\"x\": no such file or folder")
-    expect run_command("run - --loss 100") == refusal("--loss: has to be from 0 to 99 (see --help)")
+    for arguments in ["run - --loss 100", "--loss 100 simulate"] {
+      expect run_command(arguments) == refusal("--loss: has to be from 0 to 99 (see --help)")
+    }
+
     for delay in [0, Int.max_value()] {
       expect run_command("simulate --delay {delay}")
         == refusal("--delay: has to be from 1 to 100 (see --help)")

@@ -1,6 +1,6 @@
 // The jobs that a device refuses because they would cut a customer off.
 import server/scenarios
-import ../main { story, with_tool }
+import ../main { output, story, with_tool }
 
 test "a job that would cut a customer off is refused, but a move or an observation isn't"
     with scenarios {
@@ -218,6 +218,44 @@ test "a contested line isn't protected at a house that none of its orders names"
       Spare:
         elm/2 elm/3
 
+
+      """
+  })
+}
+
+test "two served lines may trade pairs in one job" with scenarios {
+  with_tool(() => {
+    script = """
+      technicians ann
+      exchange 0101 0102
+      pairs elm/1 elm/2 oak/1 oak/2 oak/3 oak/4 oak/5 oak/6 oak/7 oak/8 oak/9
+      houses mill inn
+      wired 0101 elm/1 mill
+      wired 0102 elm/2 inn
+      serves 0101 mill
+      serves 0102 inn
+      job ann disconnect 0101 elm/1 mill, connect 0101 oak/1 mill, disconnect 0102 elm/1
+      job ann disconnect 0101 elm/1,disconnect elm/1 mill, disconnect 0102 elm/2 inn, connect 0101 elm/2 mill, connect 0102 elm/1 inn
+      show ann
+
+      """
+
+    expect output("run -", script.replace("\n", "\r\n")) == """
+      ann's job is refused: it can't disconnect 0102 elm/1, as they aren't connected
+      ann#1: disconnect 0101 elm/1 mill, disconnect 0102 elm/2 inn, connect 0101 elm/2 mill, connect 0102 elm/1 inn
+
+      What ann sees
+      Lines:
+        certain  0101 > elm/2 > mill
+        certain  0102 > elm/1 > inn
+      Troubles: none
+      Set aside: none
+      Inspect: none
+      Spare:
+        oak/1 oak/2 oak/3 oak/4 oak/5 oak/6 oak/7 oak/8
+        oak/9
+
+      Network: 0 messages, 0 lost, 0 repeated; 0 crashes
 
       """
   })
