@@ -1,5 +1,4 @@
-import ./samples { connect, disconnect, district, found, history_of }
-import ./merging
+import ./samples { connect, disconnect, district, found, merged }
 
 test "a job pulls out whatever is in its way" {
   var copper = Copper.new(district())
@@ -11,7 +10,7 @@ test "a job pulls out whatever is in its way" {
 
 test "work that a view hasn't heard of shows as a mistake" {
   var copper = Copper.new(district())
-  view = merging.merge(district(), history_of([]))
+  view = merged([])
   expect copper.find_mistake(view) is none
   copper.perform([connect(5, 10)])
   expect copper.find_mistake(view) == 5

@@ -1,21 +1,17 @@
 import ./records { Record }
-import ./samples { ann, bob, connect, cy, disconnect, district, found, history_of, written }
-import ./merging
+import ./samples { ann, bob, connect, cy, disconnect, district, found, merged, written }
 import ./wiring { Step }
-
-fn offered_after(records: [Record]) -> List<Route> {
-  offered(district(), merging.merge(district(), history_of(records)))
-}
 
 fn first_job(steps: List<Step>) -> Record { written(ann, [0, 0, 0], :job(steps)) }
 
 test "a bare pair isn't a run, and nor is an open line" {
-  expect offered_after([first_job([disconnect(3, 8), connect(3, 6), connect(6, 5)])]) == []
+  job = first_job([disconnect(3, 8), connect(3, 6), connect(6, 5)])
+  expect offered(district(), merged([job])) == []
 }
 
 test "a run is listed whole, from its end nearest the exchange" {
   job = first_job([disconnect(0, 3), connect(7, 3), connect(6, 5), disconnect(1, 4)])
-  expect offered_after([job]) == [[4, 9], [6, 5], [7, 3, 8]]
+  expect offered(district(), merged([job])) == [[4, 9], [6, 5], [7, 3, 8]]
 }
 
 test "a ring starts and ends at its first pair, and takes its place among the other runs" {
@@ -28,15 +24,16 @@ test "a ring starts and ends at its first pair, and takes its place among the ot
     connect(4, 7),
     connect(5, 10),
   ])
-  expect offered_after([job]) == [[3, 8], [4, 7, 6, 4], [5, 10]]
+  expect offered(district(), merged([job])) == [[3, 8], [4, 7, 6, 4], [5, 10]]
 }
 
 test "a run or a ring isn't offered while any of its terminals is disputed" {
   run: Route = if each(false, true) { [5, 6, 7, 5] } else { [5, 6, 7, 10] }
   doubted = run[each(0..4)]
-  expect offered_after([
+  view = merged([
     first_job(district().steps(:connect, run) + [disconnect(0, 3)]),
     written(bob, [1, 0, 0], found(2, doubted, none)),
     written(cy, [1, 0, 0], found(none, doubted, none)),
-  ]) == [[3, 8]]
+  ])
+  expect offered(district(), view) == [[3, 8]]
 }

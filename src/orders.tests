@@ -1,27 +1,31 @@
 // Terminals 0 to 2 are numbers, and 8 to 10 are houses. 0 starts out serving 8.
 import ./records { Record }
-import ./samples { ann, bob, cy, first_of, history_of, ordered, served_district, written }
-import ./merging
+import ./samples { ann, bob, cy, first_of, merged, ordered, served_district, written }
+import ./views { View }
 
-fn book_of(records: [Record]) -> OrderBook {
-  merging.merge(served_district(), history_of(records)).orders.value
+fn houses(view: View) -> List<Terminal?> { [0, 1, 2].map(number => view.orders.house_of(number)) }
+
+fn contested(view: View) -> List<Int> {
+  [0, 1, 2].filter(number => view.orders.is_contested(number))
 }
 
-fn OrderBook.houses(self) -> List<Terminal?> { [0, 1, 2].map(number => @house_of(number)) }
-
-fn OrderBook.contested(self) -> List<Int> { [0, 1, 2].filter(number => @is_contested(number)) }
-
 test "a wire implies no order, and any order replaces a serves line" {
-  expect book_of([]).houses() == [8, none, none]
+  expect houses(merged([], served_district())) == [8, none, none]
 
-  book = book_of([written(ann, [0, 0, 0], ordered(0, 9)), written(ann, [1, 0, 0], ordered(1, 8))])
-  expect book.houses() == [9, 8, none]
-  expect book.standing(0) == [Standing { id: first_of(ann), house: 9 }]
+  view = merged(
+    [written(ann, [0, 0, 0], ordered(0, 9)), written(ann, [1, 0, 0], ordered(1, 8))],
+    served_district(),
+  )
+  expect houses(view) == [9, 8, none]
+  expect view.orders.standing(0) == [Standing { id: first_of(ann), house: 9 }]
 }
 
 test "orders that agree both stand, and aren't contested" {
-  book = book_of([written(ann, [0, 0, 0], ordered(1, 9)), written(bob, [0, 0, 0], ordered(1, 9))])
-  expect book.standing(1).size == 2 and book.houses() == [8, 9, none]
+  view = merged(
+    [written(ann, [0, 0, 0], ordered(1, 9)), written(bob, [0, 0, 0], ordered(1, 9))],
+    served_district(),
+  )
+  expect view.orders.standing(1).size == 2 and houses(view) == [8, 9, none]
 }
 
 test "orders that disagree are contested until somebody who had them both orders again" {
@@ -29,13 +33,14 @@ test "orders that disagree are contested until somebody who had them both orders
     written(ann, [0, 0, 0], ordered(1, 9)),
     written(bob, [0, 0, 0], ordered(1, each(none, some(10)))),
   ]
-  expect book_of(records).contested() == [1] and book_of(records).houses() == [8, none, none]
+  view = merged(records, served_district())
+  expect contested(view) == [1] and houses(view) == [8, none, none]
 
   records.push(written(ann, [1, 0, 0], ordered(1, 9)))
-  expect book_of(records).contested() == [1]
+  expect contested(merged(records, served_district())) == [1]
 
   records.push(written(cy, [2, 1, 0], ordered(1, 9)))
-  expect book_of(records).houses() == [8, 9, none]
+  expect houses(merged(records, served_district())) == [8, 9, none]
 }
 
 test "a house that's ordered for two numbers belongs to neither, even if one has other orders" {
@@ -44,8 +49,9 @@ test "a house that's ordered for two numbers belongs to neither, even if one has
     written(bob, [0, 0, 0], ordered(1, 9)),
     written(cy, [0, 0, 0], ordered(2, 9)),
   ]
-  expect book_of(records).contested() == [1, 2] and book_of(records).houses() == [8, none, none]
+  view = merged(records, served_district())
+  expect contested(view) == [1, 2] and houses(view) == [8, none, none]
 
   records.push(written(bob, [0, 1, 0], ordered(1, 10)))
-  expect book_of(records).houses() == [8, 10, 9]
+  expect houses(merged(records, served_district())) == [8, 10, 9]
 }

@@ -1,16 +1,12 @@
 import ./records { Record }
-import ./samples { ann, bob, connect, cy, disconnect, found, history_of, ordered, written }
-import ./merging
+import ./samples { ann, bob, connect, cy, disconnect, found, history_of, merged, ordered, written }
 import ./scripts
 
 fn district() -> District {
   District { plant: samples.district(), technicians: ["ann", "bob", "cy"] }
 }
 
-fn report_on(records: [Record]) -> Text {
-  history = history_of(records)
-  district().report(history, merging.merge(district().plant, history))
-}
+fn report_on(records: [Record]) -> Text { district().report(history_of(records), merged(records)) }
 
 test "a report says which lines each record puts in doubt" {
   expect report_on([

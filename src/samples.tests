@@ -1,7 +1,9 @@
-// Short ways to write work and records in tests.
+// Short ways to write work and records in tests, and the district that they share.
 import ./history { History }
+import ./merging
 import ./plant { Plant }
 import ./records { Author, Id, Observation, Record, ServiceOrder, Version, Work }
+import ./views { View }
 import ./wiring { Connection, Step, Terminal, Wiring }
 
 pub const ann: Author = 0
@@ -59,4 +61,8 @@ pub fn served_district() -> Plant {
   var plant = district()
   plant.serve(0, 8)
   plant
+}
+
+pub fn merged(records: [Record], plant: Plant = district()) -> View {
+  merging.merge(plant, history_of(records))
 }

@@ -1,8 +1,4 @@
-import ./records { Record }
-import ./samples { ann, bob, connect, cy, disconnect, district, found, history_of, written }
-import ./merging
-
-fn merged(records: [Record]) -> View { merging.merge(district(), history_of(records)) }
+import ./samples { ann, bob, connect, cy, disconnect, district, found, merged, written }
 
 fn certain(route: Route) -> Line { Line { route, is_uncertain: false } }
 

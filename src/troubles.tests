@@ -1,15 +1,8 @@
 // Two lines are wired, 0 > 3 > 8 and 1 > 4 > 9, and 0 serves 8.
-import ./samples { ann, connect, disconnect, history_of, ordered, served_district, written }
-import ./records { Work }
-import ./merging
-
-fn view_after(work: [Work]) -> View {
-  records = List.filled_by(work.size, at => written(ann, [at, 0, 0], work[at]))
-  merging.merge(served_district(), history_of(records))
-}
+import ./samples { ann, connect, disconnect, merged, ordered, served_district, written }
 
 test "a job is judged by where it leaves each line, and not by the steps on the way" {
-  view = view_after([])
+  view = merged([], served_district())
   expect first_cut(view, [disconnect(3, 8), connect(3, 5), connect(5, 8)]) is none
   expect first_cut(view, [disconnect(0, 3), connect(0, 3)]) is none
   for steps in [
@@ -22,17 +15,21 @@ test "a job is judged by where it leaves each line, and not by the steps on the 
 }
 
 test "a line that's unordered or crossed may be taken apart" {
-  expect first_cut(view_after([]), [disconnect(4, 9)]) is none
-  expect first_cut(view_after([ordered(1, 10)]), [disconnect(4, 9)]) is none
+  expect first_cut(merged([], served_district()), [disconnect(4, 9)]) is none
+  crossed = merged([written(ann, [0, 0, 0], ordered(1, 10))], served_district())
+  expect first_cut(crossed, [disconnect(4, 9)]) is none
 }
 
 test "the first number is named, whichever the job cuts first" {
-  view = view_after([ordered(1, 9)])
+  view = merged([written(ann, [0, 0, 0], ordered(1, 9))], served_district())
   expect first_cut(view, [disconnect(4, 9)])?.number == 1
   expect first_cut(view, [disconnect(4, 9), disconnect(3, 8)])?.number == 0
 }
 
 test "a ring is on no line, and may be taken apart" {
-  view = view_after([:job([connect(5, 6), connect(6, 7), connect(7, 5)])])
+  view = merged(
+    [written(ann, [0, 0, 0], :job([connect(5, 6), connect(6, 7), connect(7, 5)]))],
+    served_district(),
+  )
   expect first_cut(view, [disconnect(6, 7)]) is none
 }
