@@ -1,3 +1,4 @@
+import ./days { any_day }
 import ./records { Record }
 import ./samples { ann, bob, connect, cy, disconnect, district, found, merged, written }
 import ./wiring { Step }
@@ -36,4 +37,16 @@ test "a run or a ring isn't offered while any of its terminals is disputed" {
     written(cy, [1, 0, 0], found(none, doubted, none)),
   ])
   expect offered(district(), view) == [[3, 8]]
+}
+
+test "clearing a run that's offered frees its pairs, and touches no real line" (seed: Int) {
+  var day = any_day(seed, :careful, each(false, true))
+  for run in offered(day.plant, day.crew.view(0).value) {
+    var cleared = copy day.copper
+    cleared.perform(day.plant.steps(:disconnect, run))
+    for number in 0..3 { expect cleared.end_of(number) == day.copper.end_of(number) }
+    for terminal in run {
+      expect cleared.observe(terminal).from is none and cleared.observe(terminal).to is none
+    }
+  }
 }

@@ -1,4 +1,5 @@
 // Terminals 0 to 2 are numbers, and 8 to 10 are houses. 0 starts out serving 8.
+import ./days { Habits, watch_day }
 import ./records { Record }
 import ./samples { ann, bob, cy, first_of, merged, ordered, served_district, written }
 import ./views { View }
@@ -54,4 +55,15 @@ test "a house that's ordered for two numbers belongs to neither, even if one has
 
   records.push(written(bob, [0, 1, 0], ordered(1, 10)))
   expect houses(merged(records, served_district())) == [8, 10, 9]
+}
+
+test "all day, no house belongs to two numbers, and a serves line is never contested" (seed: Int) {
+  _ = watch_day(seed, each(Habits.all), true, (edit so_far) => {
+    for author in 0..3 {
+      book = so_far.crew.view(author).orders
+      houses = [0, 1, 2].filter_map(number => book.house_of(number))
+      expect Set.of(houses).size == houses.size
+      if book.standing(0).any(order => order.id is none) { expect book.house_of(0) == 8 }
+    }
+  })
 }

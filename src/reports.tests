@@ -1,3 +1,4 @@
+import ./days { Habits, any_day }
 import ./records { Record }
 import ./samples { ann, bob, connect, cy, disconnect, found, history_of, merged, ordered, written }
 import ./scripts
@@ -98,4 +99,51 @@ test "no word that a report adds to a route can be a name" {
 fn is_accepted(script: Str) -> Bool {
   _ = scripts.parse(script) catch _ { return false }
   true
+}
+
+test "the printed report never calls a disputed terminal spare, or its line certain" (seed: Int) {
+  var day = any_day(seed, each(Habits.all))
+  view = day.crew.view(0).value
+  plant = day.plant
+  report = district().report(day.crew.history(0), view)
+  rows = report.lines()[1..4].map(row => row.words().list())
+  (_, some(lists)) = report.cut_text("Inspect:") else panic("a report says what to inspect")
+  (inspect, some(spare)) = lists.cut_text("Spare:") else panic("a report lists the spares")
+
+  for row in rows {
+    expect (row[0] == "uncertain") == row.any(stop => stop.ends_with("?"))
+  }
+
+  for terminal in plant.terminals() {
+    name = plant.name(terminal)
+    is_disputed = view.is_disputed(terminal)
+    expect inspect.contains(name) == is_disputed
+    if is_disputed {
+      expect not spare.contains(name) and not rows.any(row => row.has(name))
+    }
+  }
+}
+
+test "the printed report puts no pair in two places, and loses none once all is inspected" (
+  seed: Int,
+) {
+  var day = any_day(seed, each(Habits.all))
+  if each(false, true) { day.inspect_until_settled(seed) }
+  view = day.crew.view(0).value
+  report = district().report(day.crew.history(0), view)
+  (lines, _) = report.cut_text("Set aside:")
+  (_, some(offers)) = report.cut_text("Spare:") else panic("a report lists the spares")
+
+  var listed = List<Text>()
+  for row in (lines + offers).lines() {
+    var words = row.words().list()
+    is_ring = row.contains(" > ") and words.first() == words.last()
+    if is_ring { words.truncate(words.size - 1) }
+    for word in words { listed.push(word) }
+  }
+
+  for pair in 3..8 {
+    mentions = listed.count(word => word == day.plant.name(pair))
+    expect if view.doubts.is_empty() { mentions == 1 } else { mentions <= 1 }
+  }
 }

@@ -1,4 +1,5 @@
 // Two lines are wired, 0 > 3 > 8 and 1 > 4 > 9, and 0 serves 8.
+import ./days { any_day }
 import ./samples { ann, connect, disconnect, merged, ordered, served_district, written }
 
 test "a job is judged by where it leaves each line, and not by the steps on the way" {
@@ -32,4 +33,18 @@ test "a ring is on no line, and may be taken apart" {
     served_district(),
   )
   expect first_cut(view, [disconnect(6, 7)]) is none
+}
+
+test "a number with no trouble really reaches its house, and one that's cut off or crossed is" (
+  seed: Int,
+) {
+  var day = any_day(seed, :careful, true)
+  for number, trouble in day.troubles(0) {
+    house = day.crew.view(0).orders.house_of(number) else continue
+    var end: Terminal = number
+    while day.copper.observe(end).to is some(next) { end = next }
+    if trouble is none { expect end == house }
+    if trouble is :cut_off(_, stop) { expect end == stop and end < 8 }
+    if trouble is :crossed(_, reached) { expect end == reached and end >= 8 and end != house }
+  }
 }
