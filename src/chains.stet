@@ -1,4 +1,4 @@
-// One author's records, in the order that they were written. They're kept in pages that copies
+// One author's records, oldest first. They're kept in pages that copies
 // share, so that a copy of a long history costs little.
 import ./records { Record }
 

@@ -18,7 +18,7 @@ data Checkpoint {
   steps: Size = 0,
 }
 
-// `kept` is in the order of the merge, and `latest` is at least as far on as those.
+// `kept` follows the merge's sequence, and `latest` is at least as far on as those.
 pub type Checkpoints { kept: List<Checkpoint> = [], latest: Checkpoint? = none }
 
 pub spec fn Checkpoints.are_true_of(self, plant: Plant, history: History) -> Bool {
@@ -40,7 +40,7 @@ pub fn Checkpoints.catch_up(edit self, plant: Plant, history: History) -> Frozen
   proof merging.merge_starts(plant, history)
   var latest = @latest.take() else @last_kept(plant)
   spec start = latest.last
-  rest = history.in_order_after(latest.last)
+  rest = history.sequence_after(latest.last)
   for at, id in rest {
     invariant @are_true_of(plant, history) and latest.is_true_of(plant, history)
     invariant latest.last == if at == 0 { start } else { rest[at - 1] }

@@ -57,5 +57,5 @@ test "few checkpoints are kept, and a late record only costs in proportion to ho
   missed = each(1, 2, 7, 30)
   merger.add(written(bob, [jobs - missed, 0, 0], :job([connect(2, 7)])))
   restart = merger.checkpoints.last_kept(merger.plant)
-  expect merger.history.in_order_after(restart.last).size <= 4 * missed
+  expect merger.history.sequence_after(restart.last).size <= 4 * missed
 }

@@ -1,7 +1,7 @@
 // Why a view depends on the records alone, and not on how a node came by them.
 part of merging
 
-// Technicians who have the same records see the same thing, in whatever order those arrived.
+// Technicians who have the same records see the same thing, however those arrived.
 pub proof fn same_records_same_view(
   plant: Plant,
   a: History,
@@ -13,17 +13,17 @@ pub proof fn same_records_same_view(
 
   claim identical(a_view, b_view)
 
-  // They have the same rivals and the same order, so they make the same calls of `View.add`.
+  // They have the same rivals and the same sequence, so they make the same calls of `View.add`.
   histories.same_records_same_rivals(a, b)
-  prove every order: Order {
-    every other: Order {
-      if is_order(a.chains, order.ids) and is_order(b.chains, other.ids) {
-        identical(replay(plant, a, order.ids), replay(plant, b, other.ids))
+  prove every sequence: Sequence {
+    every other: Sequence {
+      if is_sequence(a.chains, sequence.ids) and is_sequence(b.chains, other.ids) {
+        identical(replay(plant, a, sequence.ids), replay(plant, b, other.ids))
       }
     }
   } by {
-    histories.has_one_order(a.chains, order.ids, other.ids)
-    same_replay(plant, a, b, order.ids)
+    histories.has_one_sequence(a.chains, sequence.ids, other.ids)
+    same_replay(plant, a, b, sequence.ids)
   }
 }
 
@@ -44,13 +44,13 @@ pub proof fn merge_extends(view: View, plant: Plant, history: History, last: Id?
 
   if filed(history.chains, id) is some(record)
       and added(view, plant, record, history.rivals.get(id)) is some(next) {
-    prove every order: Order {
-      if is_order_through(history.chains, order.ids, last)
-          and replays_to(view, plant, history, order.ids) {
+    prove every sequence: Sequence {
+      if is_sequence_through(history.chains, sequence.ids, last)
+          and replays_to(view, plant, history, sequence.ids) {
         is_merge_through(next, plant, history, id)
       }
     } by {
-      replay_is_merge(next, plant, history, order.ids + [id], id)
+      replay_is_merge(next, plant, history, sequence.ids + [id], id)
     }
   }
 }
@@ -86,29 +86,29 @@ pub proof fn merge_stands(
 
   claim is_merge_through(view, plant, later, last)
 
-  prove every order: Order {
-    if is_order_through(earlier.chains, order.ids, last)
-        and replays_to(view, plant, earlier, order.ids) {
+  prove every sequence: Sequence {
+    if is_sequence_through(earlier.chains, sequence.ids, last)
+        and replays_to(view, plant, earlier, sequence.ids) {
       is_merge_through(view, plant, later, last)
     }
   } by {
-    same_replay(plant, earlier, later, order.ids)
-    replay_is_merge(view, plant, later, order.ids, last)
+    same_replay(plant, earlier, later, sequence.ids)
+    replay_is_merge(view, plant, later, sequence.ids, last)
   }
 }
 
 proof fn replay_is_merge(view: View, plant: Plant, history: History, ids: [Id], last: Id?) {
-  require is_order_through(history.chains, ids, last), replays_to(view, plant, history, ids)
+  require is_sequence_through(history.chains, ids, last), replays_to(view, plant, history, ids)
 
   claim is_merge_through(view, plant, history, last)
 }
 
-proof fn same_replay(plant: Plant, a: History, b: History, order: [Id]) {
-  require every id in order {
+proof fn same_replay(plant: Plant, a: History, b: History, sequence: [Id]) {
+  require every id in sequence {
     filed(a.chains, id) == filed(b.chains, id) and a.rivals.get(id) == b.rivals.get(id)
   }
 
-  claim identical(replay(plant, a, order), replay(plant, b, order))
+  claim identical(replay(plant, a, sequence), replay(plant, b, sequence))
 
-  if order.size > 0 { same_replay(plant, a, b, order[..order.size - 1]) }
+  if sequence.size > 0 { same_replay(plant, a, b, sequence[..sequence.size - 1]) }
 }

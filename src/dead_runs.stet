@@ -39,7 +39,7 @@ pub spec fn may_offer(plant: Plant, view: View, run: [Terminal]) -> Bool {
 // This lets a claim range over all routes.
 pub spec data Candidate { route: List<Terminal> }
 
-// The dead runs, in order of their first pairs. One with a disputed terminal is left out whole,
+// The dead runs, sorted by their first pairs. One with a disputed terminal is left out whole,
 // since it may really carry a number.
 pub fn offered(plant: Plant, view: View) -> List<Route> {
   claim every run in result { may_offer(plant, view, run) }
@@ -49,7 +49,7 @@ pub fn offered(plant: Plant, view: View) -> List<Route> {
     }
   }
 
-  claim are_in_order(result)
+  claim are_sorted(result)
 
   var runs = List<Route>(), is_walked = List.filled(plant.roles.size, false)
   for start in 0..plant.roles.size {
@@ -70,7 +70,7 @@ pub fn offered(plant: Plant, view: View) -> List<Route> {
   runs
 }
 
-pub spec fn are_in_order(runs: [Route]) -> Bool {
+pub spec fn are_sorted(runs: [Route]) -> Bool {
   every later in 0..runs.size {
     every earlier in 0..later { runs[earlier][0] < runs[later][0] }
   }

@@ -1,14 +1,20 @@
 // The inductions behind merging's rules about disputes. In each, `view` is the merge of the first
-// `count` records of `order`, or of them all if there's no count.
+// `count` records of `sequence`, or of them all if there's no count.
 part of merging
 
-proof fn unmerged_leaves_no_mark(view: View, plant: Plant, history: History, order: [Id], id: Id) {
-  require replays_to(view, plant, history, order), not order.has(id)
+proof fn unmerged_leaves_no_mark(
+  view: View,
+  plant: Plant,
+  history: History,
+  sequence: [Id],
+  id: Id,
+) {
+  require replays_to(view, plant, history, sequence), not sequence.has(id)
 
   claim not view.set_aside.has(id) and every side: Side { not view.blames(side, id) }
 
-  if order.size > 0 and replay(plant, history, order[..order.size - 1]) is some(before) {
-    unmerged_leaves_no_mark(before, plant, history, order[..order.size - 1], id)
+  if sequence.size > 0 and replay(plant, history, sequence[..sequence.size - 1]) is some(before) {
+    unmerged_leaves_no_mark(before, plant, history, sequence[..sequence.size - 1], id)
   }
 }
 
@@ -17,21 +23,21 @@ proof fn verdict_stands(
   view: View,
   plant: Plant,
   history: History,
-  order: [Id],
+  sequence: [Id],
   count: Int,
   at: Int,
 ) {
-  require is_order(history.chains, order), 0 <= at < count <= order.size
-  require replays_to(view, plant, history, order[..count])
+  require is_sequence(history.chains, sequence), 0 <= at < count <= sequence.size
+  require replays_to(view, plant, history, sequence[..count])
 
-  claim replay(plant, history, order[..at + 1]) is some(then)
-    and view.set_aside.get(order[at]) == then.set_aside.get(order[at])
+  claim replay(plant, history, sequence[..at + 1]) is some(then)
+    and view.set_aside.get(sequence[at]) == then.set_aside.get(sequence[at])
     and every side: Side {
-      if view.blames(side, order[at]) { then.blames(side, order[at]) }
+      if view.blames(side, sequence[at]) { then.blames(side, sequence[at]) }
     }
 
-  if count > at + 1 and replay(plant, history, order[..count - 1]) is some(before) {
-    verdict_stands(before, plant, history, order, count - 1, at)
+  if count > at + 1 and replay(plant, history, sequence[..count - 1]) is some(before) {
+    verdict_stands(before, plant, history, sequence, count - 1, at)
   }
 }
 
@@ -39,32 +45,33 @@ proof fn verdicts_stand(
   view: View,
   plant: Plant,
   history: History,
-  order: [Id],
+  sequence: [Id],
   count: Int,
   last: View,
 ) {
-  require is_order(history.chains, order), 0 <= count <= order.size
-  require replays_to(view, plant, history, order[..count]), replays_to(last, plant, history, order)
+  require is_sequence(history.chains, sequence), 0 <= count <= sequence.size
+  require replays_to(view, plant, history, sequence[..count]),
+    replays_to(last, plant, history, sequence)
 
-  claim every id in order[..count] { view.set_aside.has(id) == last.set_aside.has(id) }
+  claim every id in sequence[..count] { view.set_aside.has(id) == last.set_aside.has(id) }
 
   prove every at in 0..count {
-    view.set_aside.has(order[at]) == last.set_aside.has(order[at])
+    view.set_aside.has(sequence[at]) == last.set_aside.has(sequence[at])
   } by {
-    verdict_stands(view, plant, history, order, count, at)
-    verdict_stands(last, plant, history, order, order.size, at)
+    verdict_stands(view, plant, history, sequence, count, at)
+    verdict_stands(last, plant, history, sequence, sequence.size, at)
   }
 }
 
-proof fn rivals_are_set_aside(view: View, plant: Plant, history: History, order: [Id]) {
-  require replays_to(view, plant, history, order)
+proof fn rivals_are_set_aside(view: View, plant: Plant, history: History, sequence: [Id]) {
+  require replays_to(view, plant, history, sequence)
 
-  claim every id in order {
+  claim every id in sequence {
     if history.rivals.has(id) { view.set_aside.has(id) }
   }
 
-  if order.size > 0 and replay(plant, history, order[..order.size - 1]) is some(before) {
-    rivals_are_set_aside(before, plant, history, order[..order.size - 1])
+  if sequence.size > 0 and replay(plant, history, sequence[..sequence.size - 1]) is some(before) {
+    rivals_are_set_aside(before, plant, history, sequence[..sequence.size - 1])
   }
 }
 
@@ -72,30 +79,30 @@ proof fn doubt_so_far(
   view: View,
   plant: Plant,
   history: History,
-  order: [Id],
+  sequence: [Id],
   count: Int,
   id: Id,
   side: Side,
 ) {
-  require is_order(history.chains, order), 0 <= count <= order.size
-  require replays_to(view, plant, history, order[..count]), view.set_aside.has(id)
+  require is_sequence(history.chains, sequence), 0 <= count <= sequence.size
+  require replays_to(view, plant, history, sequence[..count]), view.set_aside.has(id)
 
   claim view.blames(side, id)
     == (touches(history, id, side)
-      and not any ruling in order[..count] { rules_on(view, history, ruling, id, side) })
+      and not any ruling in sequence[..count] { rules_on(view, history, ruling, id, side) })
 
-  if count > 0 and replay(plant, history, order[..count - 1]) is some(before) {
-    if order[count - 1] == id {
-      unmerged_leaves_no_mark(before, plant, history, order[..count - 1], id)
-      prove every ruling in order[..count] { not had(history.chains, ruling, id) }
+  if count > 0 and replay(plant, history, sequence[..count - 1]) is some(before) {
+    if sequence[count - 1] == id {
+      unmerged_leaves_no_mark(before, plant, history, sequence[..count - 1], id)
+      prove every ruling in sequence[..count] { not had(history.chains, ruling, id) }
     } else {
-      doubt_so_far(before, plant, history, order, count - 1, id, side)
-      prove every ruling in order[..count - 1] {
+      doubt_so_far(before, plant, history, sequence, count - 1, id, side)
+      prove every ruling in sequence[..count - 1] {
         rules_on(view, history, ruling, id, side) == rules_on(before, history, ruling, id, side)
       }
 
       prove view.blames(side, id)
-        == (before.blames(side, id) and not rules_on(view, history, order[count - 1], id, side))
+        == (before.blames(side, id) and not rules_on(view, history, sequence[count - 1], id, side))
     }
   }
 }
@@ -104,12 +111,12 @@ proof fn accepted_job_had_a_ruling(
   view: View,
   plant: Plant,
   history: History,
-  order: [Id],
+  sequence: [Id],
   id: Id,
   side: Side,
   job: Id,
 ) {
-  require is_order(history.chains, order), replays_to(view, plant, history, order)
+  require is_sequence(history.chains, sequence), replays_to(view, plant, history, sequence)
   require view.set_aside.has(id), touches(history, id, side), not view.set_aside.has(job)
   require is_job(history, job), had(history.chains, job, id), names(history, job, side.terminal)
 
@@ -117,20 +124,20 @@ proof fn accepted_job_had_a_ruling(
     rules_on(view, history, ruling, id, side) and had(history.chains, job, ruling)
   }
 
-  prove order.has(job) and order.has(id)
+  prove sequence.has(job) and sequence.has(id)
 
-  if order.find(job) is some(at) {
-    verdict_stands(view, plant, history, order, order.size, at)
-    if replay(plant, history, order[..at]) is some(before) {
+  if sequence.find(job) is some(at) {
+    verdict_stands(view, plant, history, sequence, sequence.size, at)
+    if replay(plant, history, sequence[..at]) is some(before) {
       // The doubt was gone when the job's turn came, so a ruling came ahead of it.
-      prove order[..at].has(id)
-      verdicts_stand(before, plant, history, order, at, view)
+      prove sequence[..at].has(id)
+      verdicts_stand(before, plant, history, sequence, at, view)
       prove not before.blames(side, id)
-      doubt_so_far(before, plant, history, order, at, id, side)
+      doubt_so_far(before, plant, history, sequence, at, id, side)
 
       // If the job's author hadn't had that ruling, the two would clash.
       prove not history.rivals.has(job)
-      prove every ruling in order[..at] {
+      prove every ruling in sequence[..at] {
         if rules_on(before, history, ruling, id, side) {
           rules_on(view, history, ruling, id, side) and had(history.chains, job, ruling)
         }
@@ -156,33 +163,33 @@ proof fn unseen_so_far(
   view: View,
   plant: Plant,
   history: History,
-  order: [Id],
+  sequence: [Id],
   count: Int,
   at: Int,
   before: View,
   side: Side,
 ) {
-  require is_order(history.chains, order), 0 <= at < count <= order.size
-  require replays_to(view, plant, history, order[..count])
-  require replays_to(before, plant, history, order[..at])
-  require not is_job(history, order[at]), not view.set_aside.has(order[at])
-  require names(history, order[at], side.terminal)
+  require is_sequence(history.chains, sequence), 0 <= at < count <= sequence.size
+  require replays_to(view, plant, history, sequence[..count])
+  require replays_to(before, plant, history, sequence[..at])
+  require not is_job(history, sequence[at]), not view.set_aside.has(sequence[at])
+  require names(history, sequence[at], side.terminal)
   require plant.roles.get(side.terminal) == :pair, before.wiring.is_bare(side.terminal)
-  require every later in at..count { not sees(view, history, order[later], side) }
+  require every later in at..count { not sees(view, history, sequence[later], side) }
 
   claim view.doubts.has(side)
 
-  if count > at + 1 and replay(plant, history, order[..count - 1]) is some(previous) {
-    unseen_so_far(previous, plant, history, order, count - 1, at, before, side)
-  } else if filed(history.chains, order[at]) is some(record) {
+  if count > at + 1 and replay(plant, history, sequence[..count - 1]) is some(previous) {
+    unseen_so_far(previous, plant, history, sequence, count - 1, at, before, side)
+  } else if filed(history.chains, sequence[at]) is some(record) {
     prove record.work is :observation(observation)
       and leaves_unseen(observation, plant, before.wiring, side)
-      and view.follows_ruling(before, plant, observation, record.seen, order[at])
+      and view.follows_ruling(before, plant, observation, record.seen, sequence[at])
     prove if before.doubts.get(side) is some(causes) { before.blames(side, causes[0].id) }
     prove if before.doubts.get(side) is some(causes) {
       view.blames(side, causes[0].id)
     } else {
-      view.blames(side, order[at])
+      view.blames(side, sequence[at])
     }
   }
 }

@@ -4,7 +4,7 @@ import ./chains as record_chains { Chain }
 import ./records { Author, Id, Record, Version, Work }
 
 pub type History {
-  // Each author's records, in the order that they were written.
+  // Each author's records, oldest first.
   pub readonly chains: List<Chain>,
   // For each record that clashes with any, the lowest id among those.
   pub readonly rivals: Map<Id, Id> = Map(),
@@ -59,8 +59,8 @@ pub spec fn ranks_below(chains: [Chain], a: Id, b: Id) -> Bool {
   depth(chains, a) < depth(chains, b) or (depth(chains, a) == depth(chains, b) and a < b)
 }
 
-// Whether this lists each record once, in order of rank.
-pub spec fn is_order(chains: [Chain], order: [Id]) -> Bool {
+// Whether this lists each record once, by rank.
+pub spec fn is_sequence(chains: [Chain], order: [Id]) -> Bool {
   (every id: Id { order.has(id) == (filed(chains, id) is not none) }) and is_ranked(chains, order)
 }
 
@@ -69,8 +69,8 @@ pub spec fn is_after(chains: [Chain], id: Id, last: Id?) -> Bool {
   if last is some(other) { ranks_below(chains, other, id) } else { true }
 }
 
-// Whether this lists the records as far as `last`, in order of rank.
-pub spec fn is_order_through(chains: [Chain], order: [Id], last: Id?) -> Bool {
+// Whether this lists the records as far as `last`, by rank.
+pub spec fn is_sequence_through(chains: [Chain], order: [Id], last: Id?) -> Bool {
   (every id: Id {
     order.has(id) == (filed(chains, id) is not none and not is_after(chains, id, last))
   }) and is_ranked(chains, order)
@@ -173,7 +173,7 @@ spec fn is_ascending(ids: [Id]) -> Bool {
   }
 }
 
-// Whether a history has only grown, and only from the record `first` on in the order of the merge.
+// Whether a history has only grown, and only from the record `first` on in the merge's sequence.
 pub spec fn agree_before(earlier: History, later: History, first: Id) -> Bool {
   later.has(first) and every id: Id {
     (not earlier.has(id) or filed(later.chains, id) == filed(earlier.chains, id))
@@ -282,16 +282,16 @@ fn note_clashes(edit rivals: Map<Id, Id>, id: Id, others: [Id]) {
   }
 }
 
-// Keeping the lowest makes the answer the same in whatever order the records arrive.
+// Keeping the lowest makes the answer the same whichever record arrives first.
 fn note_rival(edit rivals: Map<Id, Id>, id: Id, rival: Id) {
   edit lowest = rivals.get_or_insert(id, rival)
   if rival < lowest { lowest = rival }
 }
 
-// Lists every record after all those that its author had. The order depends only on the records.
-pub fn History.in_order(self) -> List<Id> {
+// Lists every record after all those that its author had. The sequence depends only on the records.
+pub fn History.sequence(self) -> List<Id> {
   claim every id: Id { result.has(id) == @has(id) }
-  claim is_order(@chains, result)
+  claim is_sequence(@chains, result)
 
   var ids = @missing_from(Version { counts: [] })
   ids.sort_by_int(id => @depth(id))
@@ -306,8 +306,8 @@ pub fn History.comes_after(self, id: Id, last: Id?) -> Bool {
   (@depth(other), other) < (@depth(id), id)
 }
 
-// The rest of `in_order`. This doesn't go through the records that it leaves out.
-pub fn History.in_order_after(self, last: Id?) -> List<Id> {
+// The rest of `sequence`. This doesn't go through the records that it leaves out.
+pub fn History.sequence_after(self, last: Id?) -> List<Id> {
   claim every id: Id { result.has(id) == (@has(id) and is_after(@chains, id, last)) }
   claim is_ranked(@chains, result)
 
@@ -336,15 +336,15 @@ fn History.count_through(self, author: Author, last: Id?) -> Size {
   count
 }
 
-pub proof fn has_one_order(chains: [Chain], a: [Id], b: [Id]) {
-  require is_order(chains, a), is_order(chains, b)
+pub proof fn has_one_sequence(chains: [Chain], a: [Id], b: [Id]) {
+  require is_sequence(chains, a), is_sequence(chains, b)
 
   claim a == b
 
   same_members_sorted(a, b, (x, y) => ranks_below(chains, x, y))
 }
 
-// The rival that a record is reported with doesn't depend on the order in which records arrived.
+// The rival that a record is reported with doesn't depend on which arrived first.
 pub proof fn same_records_same_rivals(a: History, b: History) {
   require a.chains == b.chains
 

@@ -14,7 +14,7 @@ test "a job doesn't clash with one that its author knew of" {
     written(ann, [0, 1, 0], :job([connect(2, 4)])),
   ])
   expect history.rivals.is_empty()
-  expect history.in_order() == [first_of(bob), first_of(ann)]
+  expect history.sequence() == [first_of(bob), first_of(ann)]
   expect history.missing_from(Version { counts: [0, 1, 0] }) == [first_of(ann)]
 }
 
@@ -22,8 +22,8 @@ test "three claims on one pair all clash, in whatever order they arrive" {
   arrivals = each([ann, bob, cy], [cy, bob, ann], [bob, cy, ann])
   history =
     history_of(arrivals.map(author => written(author, [0, 0, 0], :job([connect(author, 5)]))))
-  expect history.in_order() == [first_of(ann), first_of(bob), first_of(cy)]
-  expect history.in_order().map(id => history.rivals[id].author) == [bob, ann, ann]
+  expect history.sequence() == [first_of(ann), first_of(bob), first_of(cy)]
+  expect history.sequence().map(id => history.rivals[id].author) == [bob, ann, ann]
 }
 
 test "a record isn't taken if it would be merged ahead of one that its author had" {

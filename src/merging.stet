@@ -2,7 +2,7 @@
 part convergence, disputes, service
 
 import ./history as histories {
-  History, clash, filed, had, is_after, is_order, is_order_through, ranks_below,
+  History, clash, filed, had, is_after, is_sequence, is_sequence_through, ranks_below,
 }
 import ./orders { Standing }
 import ./plant { Plant }
@@ -16,9 +16,9 @@ pub fn merge(plant: Plant, history: History) -> View {
   claim is_merge(result, plant, history)
 
   var view = View.new(plant)
-  order = history.in_order()
-  for at, id in order {
-    invariant replays_to(view, plant, history, order[..at])
+  sequence = history.sequence()
+  for at, id in sequence {
+    invariant replays_to(view, plant, history, sequence[..at])
 
     view.add(plant, history.record(id).value, history.rivals.get(id))
   }
@@ -26,30 +26,30 @@ pub fn merge(plant: Plant, history: History) -> View {
   view
 }
 
-// Whether the view is what comes of adding each of the history's records, in order of rank.
+// Whether the view is what comes of adding each of the history's records in sequence.
 pub spec fn is_merge(view: View, plant: Plant, history: History) -> Bool {
-  any order: Order {
-    is_order(history.chains, order.ids) and replays_to(view, plant, history, order.ids)
+  any sequence: Sequence {
+    is_sequence(history.chains, sequence.ids) and replays_to(view, plant, history, sequence.ids)
   }
 }
 
 // The same, of just the records as far as `last`.
 pub spec fn is_merge_through(view: View, plant: Plant, history: History, last: Id?) -> Bool {
-  any order: Order {
-    is_order_through(history.chains, order.ids, last)
-      and replays_to(view, plant, history, order.ids)
+  any sequence: Sequence {
+    is_sequence_through(history.chains, sequence.ids, last)
+      and replays_to(view, plant, history, sequence.ids)
   }
 }
 
-pub spec data Order { ids: List<Id> }
+pub spec data Sequence { ids: List<Id> }
 
-pub spec fn replays_to(view: View, plant: Plant, history: History, order: [Id]) -> Bool {
-  replay(plant, history, order) is some(replayed) and identical(replayed, view)
+pub spec fn replays_to(view: View, plant: Plant, history: History, sequence: [Id]) -> Bool {
+  replay(plant, history, sequence) is some(replayed) and identical(replayed, view)
 }
 
-pub spec fn replay(plant: Plant, history: History, order: [Id]) -> View? {
-  id = order.last() else return View.new(plant)
-  before = try replay(plant, history, order[..order.size - 1])
+pub spec fn replay(plant: Plant, history: History, sequence: [Id]) -> View? {
+  id = sequence.last() else return View.new(plant)
+  before = try replay(plant, history, sequence[..sequence.size - 1])
   added(before, plant, try filed(history.chains, id), history.rivals.get(id))
 }
 
@@ -87,12 +87,13 @@ pub proof fn clashes_are_set_aside(view: View, plant: Plant, history: History, a
 
   claim view.set_aside.has(a) and view.set_aside.has(b)
 
-  prove every order: Order {
-    if is_order(history.chains, order.ids) and replays_to(view, plant, history, order.ids) {
+  prove every sequence: Sequence {
+    if is_sequence(history.chains, sequence.ids)
+        and replays_to(view, plant, history, sequence.ids) {
       view.set_aside.has(a) and view.set_aside.has(b)
     }
   } by {
-    rivals_are_set_aside(view, plant, history, order.ids)
+    rivals_are_set_aside(view, plant, history, sequence.ids)
   }
 }
 
@@ -111,14 +112,15 @@ pub proof fn in_doubt_until_ruled_on(
     == (touches(history, id, side)
       and not any ruling: Id { rules_on(view, history, ruling, id, side) })
 
-  prove every order: Order {
-    if is_order(history.chains, order.ids) and replays_to(view, plant, history, order.ids) {
+  prove every sequence: Sequence {
+    if is_sequence(history.chains, sequence.ids)
+        and replays_to(view, plant, history, sequence.ids) {
       view.blames(side, id)
         == (touches(history, id, side)
           and not any ruling: Id { rules_on(view, history, ruling, id, side) })
     }
   } by {
-    doubt_so_far(view, plant, history, order.ids, order.ids.size, id, side)
+    doubt_so_far(view, plant, history, sequence.ids, sequence.ids.size, id, side)
   }
 }
 
@@ -139,16 +141,16 @@ pub proof fn dependents_are_set_aside(
     rules_on(view, history, ruling, id, side) and had(history.chains, job, ruling)
   }
 
-  prove every order: Order {
-    if is_order(history.chains, order.ids)
-        and replays_to(view, plant, history, order.ids)
+  prove every sequence: Sequence {
+    if is_sequence(history.chains, sequence.ids)
+        and replays_to(view, plant, history, sequence.ids)
         and not view.set_aside.has(job) {
       any ruling: Id {
         rules_on(view, history, ruling, id, side) and had(history.chains, job, ruling)
       }
     }
   } by {
-    accepted_job_had_a_ruling(view, plant, history, order.ids, id, side, job)
+    accepted_job_had_a_ruling(view, plant, history, sequence.ids, id, side, job)
   }
 }
 
@@ -158,24 +160,24 @@ pub proof fn nothing_is_made_up(
   view: View,
   plant: Plant,
   history: History,
-  order: [Id],
+  sequence: [Id],
   at: Int,
   before: View,
   record: Record,
 ) {
-  require is_order(history.chains, order), replays_to(view, plant, history, order)
-  require 0 <= at < order.size, replays_to(before, plant, history, order[..at])
-  require filed(history.chains, order[at]) == record
+  require is_sequence(history.chains, sequence), replays_to(view, plant, history, sequence)
+  require 0 <= at < sequence.size, replays_to(before, plant, history, sequence[..at])
+  require filed(history.chains, sequence[at]) == record
 
   // A record is set aside exactly if it clashes, or is a job that there was no room for.
-  claim view.set_aside.has(order[at])
-    == ((any rival: Id { clash(history.chains, order[at], rival) })
+  claim view.set_aside.has(sequence[at])
+    == ((any rival: Id { clash(history.chains, sequence[at], rival) })
       or (record.work is :job(steps) and not before.has_room_for(steps)))
 
   // The reason that's given is true.
-  claim if view.set_aside.get(order[at]) is some(reason) {
+  claim if view.set_aside.get(sequence[at]) is some(reason) {
     if reason is :clashes_with(rival) {
-      clash(history.chains, order[at], rival)
+      clash(history.chains, sequence[at], rival)
     } else {
       record.work is :job(steps) and before.bears_out(reason, steps)
     }
@@ -184,15 +186,15 @@ pub proof fn nothing_is_made_up(
   // An accepted record is only blamed for the far end of a wire that it found missing, or the
   // unseen side of an unconnected pair that it found a wire to.
   claim every side: Side {
-    if view.blames(side, order[at]) and not view.set_aside.has(order[at]) {
+    if view.blames(side, sequence[at]) and not view.set_aside.has(sequence[at]) {
       record.work is :observation(observation)
         and (displaces(observation, before.wiring, side)
           or leaves_unseen(observation, plant, before.wiring, side))
     }
   }
 
-  unmerged_leaves_no_mark(before, plant, history, order[..at], order[at])
-  verdict_stands(view, plant, history, order, order.size, at)
+  unmerged_leaves_no_mark(before, plant, history, sequence[..at], sequence[at])
+  verdict_stands(view, plant, history, sequence, sequence.size, at)
 }
 
 // Every record that a view sets aside or blames is in the history.
@@ -207,12 +209,13 @@ pub proof fn only_records_are_blamed(
 
   claim not view.set_aside.has(id) and not view.blames(side, id)
 
-  prove every order: Order {
-    if is_order(history.chains, order.ids) and replays_to(view, plant, history, order.ids) {
+  prove every sequence: Sequence {
+    if is_sequence(history.chains, sequence.ids)
+        and replays_to(view, plant, history, sequence.ids) {
       not view.set_aside.has(id) and not view.blames(side, id)
     }
   } by {
-    unmerged_leaves_no_mark(view, plant, history, order.ids, id)
+    unmerged_leaves_no_mark(view, plant, history, sequence.ids, id)
   }
 }
 
@@ -262,17 +265,17 @@ pub proof fn unrecorded_wire_is_not_trusted(
   view: View,
   plant: Plant,
   history: History,
-  order: [Id],
+  sequence: [Id],
   at: Int,
   before: View,
   side: Side,
 ) {
-  require is_order(history.chains, order), replays_to(view, plant, history, order)
-  require 0 <= at < order.size, replays_to(before, plant, history, order[..at])
-  require not is_job(history, order[at]), not view.set_aside.has(order[at])
-  require names(history, order[at], side.terminal)
+  require is_sequence(history.chains, sequence), replays_to(view, plant, history, sequence)
+  require 0 <= at < sequence.size, replays_to(before, plant, history, sequence[..at])
+  require not is_job(history, sequence[at]), not view.set_aside.has(sequence[at])
+  require names(history, sequence[at], side.terminal)
   require plant.roles.get(side.terminal) == :pair, before.wiring.is_bare(side.terminal)
-  require every later in at..order.size { not sees(view, history, order[later], side) }
+  require every later in at..sequence.size { not sees(view, history, sequence[later], side) }
 
   claim not tracing.spares(plant, view).has(side.terminal)
   claim tracing.to_inspect(plant, view).has(side.terminal)
@@ -280,7 +283,7 @@ pub proof fn unrecorded_wire_is_not_trusted(
     if line.route.has(side.terminal) { line.is_uncertain }
   }
 
-  unseen_so_far(view, plant, history, order, order.size, at, before, side)
+  unseen_so_far(view, plant, history, sequence, sequence.size, at, before, side)
 }
 
 // Whether `look` is an accepted observation of the side.

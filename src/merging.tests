@@ -16,7 +16,7 @@ test "everybody ends with all confirmed work, and the same view of it" (seed: In
   for author in day.crew.everybody() {
     expect day.crew.view(author).value == fresh
     expect day.troubles(author) == day.troubles(0)
-    expect day.crew.history(author).in_order().size == day.confirmed.size
+    expect day.crew.history(author).sequence().size == day.confirmed.size
     for id, work in day.confirmed { expect day.crew.history(author).record(id).work == work }
   }
 }

@@ -17,7 +17,7 @@ pub data Start {
   serves: List<ServiceOrder>,
 }
 
-// The last three lists are in the order of the merge.
+// The last three lists are in the merge's sequence.
 pub type Model {
   start: Start,
   pub readonly wires: List<Connection>,

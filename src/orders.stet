@@ -6,7 +6,7 @@ import ./wiring { Terminal }
 pub data Standing { id: Id?, house: Terminal? }
 
 pub type OrderBook {
-  // Each number's standing orders, in the order that they were added.
+  // Each number's standing orders, in the merge's sequence.
   by_number: Map<Terminal, List<Standing>> = Map(),
   // The numbers whose standing orders name each house.
   by_house: Map<Terminal, List<Terminal>> = Map(),

@@ -36,7 +36,7 @@ pub Record is Bytes
 
 pub fn Record.id(self) -> Id { Id { author: @author, index: @seen.count(@author) } }
 
-// Records are merged in order of rank. `depth` is how many records the author had.
+// A record's place in the merge's sequence. `depth` is how many records the author had.
 pub data Rank { depth: Int, id: Id }
 
 pub Rank is Ordered

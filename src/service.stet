@@ -38,42 +38,43 @@ pub proof fn stands_until_overridden(
     == (was_ordered(plant, history, number, entry)
       and not any later: Id { overrides(history, later, number, entry) })
 
-  prove every order: Order {
-    if is_order(history.chains, order.ids) and replays_to(view, plant, history, order.ids) {
+  prove every sequence: Sequence {
+    if is_sequence(history.chains, sequence.ids)
+        and replays_to(view, plant, history, sequence.ids) {
       view.orders.standing(number).has(entry)
         == (was_ordered(plant, history, number, entry)
           and not any later: Id { overrides(history, later, number, entry) })
     }
   } by {
-    standing_so_far(view, plant, history, order.ids, order.ids.size, number, entry)
+    standing_so_far(view, plant, history, sequence.ids, sequence.ids.size, number, entry)
   }
 }
 
-// `view` is the merge of the first `count` records of `order`.
+// `view` is the merge of the first `count` records of `sequence`.
 proof fn standing_so_far(
   view: View,
   plant: Plant,
   history: History,
-  order: [Id],
+  sequence: [Id],
   count: Int,
   number: Terminal,
   entry: Standing,
 ) {
-  require is_order(history.chains, order), 0 <= count <= order.size
-  require replays_to(view, plant, history, order[..count])
+  require is_sequence(history.chains, sequence), 0 <= count <= sequence.size
+  require replays_to(view, plant, history, sequence[..count])
 
   claim view.orders.standing(number).has(entry)
     == (was_ordered(plant, history, number, entry)
-      and (if entry.id is some(id) { order[..count].has(id) } else { true })
-      and not any later in order[..count] { overrides(history, later, number, entry) })
+      and (if entry.id is some(id) { sequence[..count].has(id) } else { true })
+      and not any later in sequence[..count] { overrides(history, later, number, entry) })
 
-  if count > 0 and replay(plant, history, order[..count - 1]) is some(before) {
-    last = order[count - 1]
-    standing_so_far(before, plant, history, order, count - 1, number, entry)
+  if count > 0 and replay(plant, history, sequence[..count - 1]) is some(before) {
+    last = sequence[count - 1]
+    standing_so_far(before, plant, history, sequence, count - 1, number, entry)
     prove if is_order_for(history, last, number) { not history.rivals.has(last) }
 
     // An order can't have been overridden already when its turn comes.
-    prove every earlier in order[..count] { not had(history.chains, earlier, last) }
+    prove every earlier in sequence[..count] { not had(history.chains, earlier, last) }
     prove view.orders.standing(number).has(entry)
       == ((entry.id == last and was_ordered(plant, history, number, entry))
         or (before.orders.standing(number).has(entry)
@@ -94,12 +95,12 @@ pub proof fn orders_are_accepted(
   claim every other: Id { not clash(history.chains, id, other) }
   claim not view.set_aside.has(id) and every side: Side { not view.blames(side, id) }
 
-  prove every order: Order {
-    if replays_to(view, plant, history, order.ids) {
+  prove every sequence: Sequence {
+    if replays_to(view, plant, history, sequence.ids) {
       not view.set_aside.has(id) and every side: Side { not view.blames(side, id) }
     }
   } by {
-    order_leaves_no_mark(view, plant, history, order.ids, id, number)
+    order_leaves_no_mark(view, plant, history, sequence.ids, id, number)
   }
 }
 
@@ -107,18 +108,18 @@ proof fn order_leaves_no_mark(
   view: View,
   plant: Plant,
   history: History,
-  order: [Id],
+  sequence: [Id],
   id: Id,
   number: Terminal,
 ) {
-  require replays_to(view, plant, history, order),
+  require replays_to(view, plant, history, sequence),
     is_order_for(history, id, number),
     not history.rivals.has(id)
 
   claim not view.set_aside.has(id) and every side: Side { not view.blames(side, id) }
 
-  if order.size > 0 and replay(plant, history, order[..order.size - 1]) is some(before) {
-    order_leaves_no_mark(before, plant, history, order[..order.size - 1], id, number)
+  if sequence.size > 0 and replay(plant, history, sequence[..sequence.size - 1]) is some(before) {
+    order_leaves_no_mark(before, plant, history, sequence[..sequence.size - 1], id, number)
   }
 }
 

@@ -54,7 +54,7 @@ pub proof fn every_dispute_has_a_cause(view: View, terminal: Terminal) {
   prove every side, causes in view.doubts { view.blames(side, causes[0].id) }
 }
 
-// The records that put either side of a terminal in doubt, in the order that they did.
+// The records that put either side of a terminal in doubt, in the merge's sequence.
 pub fn View.causes(self, terminal: Terminal) -> List<Id> {
   claim every id: Id { result.has(id) == @is_disputed_by(terminal, id) }
 
@@ -108,7 +108,7 @@ pub spec fn View.bears_out(self, reason: Reason, steps: [Step]) -> Bool {
   }
 }
 
-// Each side's causes are in the order of the merge, so the latest is at the end of one of them.
+// Each side's causes are in the merge's sequence, so the latest is at the end of one of them.
 fn View.latest_cause(self, terminal: Terminal) -> Id {
   ends = wiring.Facing.all.filter_map(facing => @doubts.get(Side { terminal, facing })?.last())
   latest = ends.max() else panic("a disputed terminal has a cause")

@@ -61,7 +61,7 @@ test "pairs that lose their number are spare once cleared, and then spare" with 
   })
 }
 
-test "dead runs are in order of their first pairs, and an open line isn't one" with scenarios {
+test "dead runs are sorted by their first pairs, and an open line isn't one" with scenarios {
   with_tool(() => {
     script = """
       wired oak/3 forge
