@@ -88,7 +88,7 @@ pub fn Crew.write_and_crash(edit self, author: Author, work: Work) -> Id? {
 pub fn Crew.crash(edit self, author: Author) {
   @crashes += 1
   edit device = @devices[author]
-  device.journal.cut_power(@rng.between(0, device.journal.unsynced_bytes()))
+  device.journal.cut_power(@rng.between(0, device.journal.unflushed_bytes()))
   device.node = Node.recover(device.snapshot, edit device.journal)
 }
 
@@ -119,7 +119,7 @@ pub fn Crew.tick(edit self, online: [Author]) {
 
 fn Crew.save(edit self, author: Author) {
   edit device = @devices[author]
-  device.journal.sync() catch PowerCut(_) { panic("the power is on") }
+  device.journal.flush() catch PowerCut(_) { panic("the power is on") }
   device.node.refresh_snapshot(edit device.snapshot, device.journal)
 }
 

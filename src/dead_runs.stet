@@ -191,8 +191,8 @@ pub proof fn nothing_is_offered_twice(
   claim every other in 0..runs.size {
     if runs[other].has(terminal) { other == row }
   } by {
-    leads_back(plant, view.wiring, runs[row], runs[other], runs[other].size)
-    leads_back(plant, view.wiring, runs[other], runs[row], runs[row].size)
+    no_way_into_a_dead_run(plant, view.wiring, runs[row], runs[other], runs[other].size)
+    no_way_into_a_dead_run(plant, view.wiring, runs[other], runs[row], runs[row].size)
   }
 }
 
@@ -216,7 +216,7 @@ pub proof fn offered_runs_are_really_dead(
       and not is_led_to(real, route[0]) {
     every terminal in route { not run.has(terminal) }
   } by {
-    leads_back(plant, real, run, route, route.size)
+    no_way_into_a_dead_run(plant, real, run, route, route.size)
   }
 }
 
@@ -226,18 +226,24 @@ pub proof fn no_line_is_offered(plant: Plant, view: View, run: Route, line: Line
 
   claim every terminal in line.route { not run.has(terminal) }
 
-  leads_back(plant, view.wiring, run, line.route, line.route.size)
+  no_way_into_a_dead_run(plant, view.wiring, run, line.route, line.route.size)
 }
 
 // No wire leads into a dead run from outside, so a route that meets one began on it.
-proof fn leads_back(plant: Plant, wiring: Wiring, run: [Terminal], route: [Terminal], count: Int) {
+proof fn no_way_into_a_dead_run(
+  plant: Plant,
+  wiring: Wiring,
+  run: [Terminal],
+  route: [Terminal],
+  count: Int,
+) {
   require is_dead_run(plant, wiring, run), is_wired(wiring, route), 0 < count <= route.size
 
   claim every at in 0..count {
     if run.has(route[at]) { run.has(route[0]) }
   }
 
-  if count > 1 { leads_back(plant, wiring, run, route, count - 1) }
+  if count > 1 { no_way_into_a_dead_run(plant, wiring, run, route, count - 1) }
 }
 
 proof fn one_way_to_follow(wiring: Wiring, a: [Terminal], b: [Terminal]) {

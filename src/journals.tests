@@ -1,14 +1,14 @@
-test "a power cut at any byte leaves the synced record, and all or none of the next" (
+test "a power cut at any byte leaves the flushed record, and all or none of the next" (
   saved: Record,
   torn: Record,
   later: Record,
 ) {
   var journal = Journal.new()
   journal.append(saved)
-  journal.sync()
+  journal.flush()
   journal.append(torn)
 
-  size = journal.unsynced_bytes()
+  size = journal.unflushed_bytes()
   for surviving_bytes in 0..=size {
     var cut = copy journal
     cut.cut_power(surviving_bytes)
@@ -20,10 +20,10 @@ test "a power cut at any byte leaves the synced record, and all or none of the n
   }
 }
 
-test "a sync doesn't finish while the power is going" {
+test "a flush doesn't finish while the power is going" {
   var journal = Journal.new()
   journal.start_failing()
-  expect journal.sync() fails PowerCut {}
+  expect journal.flush() fails PowerCut {}
   journal.cut_power(0)
-  expect journal.sync() succeeds
+  expect journal.flush() succeeds
 }

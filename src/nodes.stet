@@ -58,15 +58,15 @@ pub fn Snapshot.new(author: Author, crew_size: Size, plant: Frozen<Plant>) -> Sn
 // Replaces the snapshot, if enough has been written or merged since it was taken.
 pub fn Node.refresh_snapshot(self, edit snapshot: Snapshot, journal: Journal) {
   // A snapshot mustn't hold a record that a power cut could still take from the journal.
-  proved require journal.unsynced_bytes() == 0
+  proved require journal.unflushed_bytes() == 0
 
-  new_bytes = journal.synced_bytes - snapshot.journal_bytes
+  new_bytes = journal.flushed_bytes - snapshot.journal_bytes
   is_due = new_bytes > snapshot.journal_bytes / snapshot_ratio
     or @checkpoints.kept_through() != snapshot.node.checkpoints.kept_through()
   if not is_due { return }
 
   node = Node { ..self, checkpoints: @checkpoints.without_latest() }
-  snapshot = Snapshot { node, journal_bytes: journal.synced_bytes }
+  snapshot = Snapshot { node, journal_bytes: journal.flushed_bytes }
 }
 
 pub fn Node.recover(snapshot: Snapshot, edit journal: Journal) -> Node {
@@ -84,13 +84,13 @@ pub fn Node.view(edit self) -> Frozen<View> {
 // Records the technician's own work. Once this returns, the work is confirmed.
 pub fn Node.write(edit self, work: Work, edit journal: Journal) -> Id {
   // If a peer heard of a record that a crash then lost, its id would be used again for another.
-  claim before Node.adopt(_, _) { Journal.sync returned _ }
-  claim if succeeds { Journal.append called and Journal.sync returned _ }
+  claim before Node.adopt(_, _) { Journal.flush returned _ }
+  claim if succeeds { Journal.append called and Journal.flush returned _ }
 
-  // What's synced is that very record.
+  // What's flushed is that very record.
   claim before Node.adopt(_, adopted) {
     Journal.append(record: adopted.value) called
-      and after Journal.append(_, _) returned _ { Journal.sync returned _ }
+      and after Journal.append(_, _) returned _ { Journal.flush returned _ }
   }
 
   claim if succeeds {
@@ -111,7 +111,7 @@ pub fn Node.write(edit self, work: Work, edit journal: Journal) -> Id {
   record = Record { author: @author, seen: @history.version(), work }
   id = record.id()
   journal.append(record)
-  journal.sync()
+  journal.flush()
   proof history.own_work_is_ready(@history, record)
   @adopt(Frozen.of(record))
   id
@@ -150,7 +150,7 @@ pub fn Node.receive(edit self, take message: Message, edit journal: Journal) -> 
     :have(version) => @history.missing_from(version).map(id => Message.record(@history.record(id)))
     :record(record) => {
       if not @history.has(record.id()) and not @early.has(record.id()) {
-        // This needs no sync, as its author can always send it again. It's written even if it's
+        // This needs no flush, as its author can always send it again. It's written even if it's
         // early, or a node that crashes often could take forever to fill a long gap.
         journal.append(record.value)
         @take_in(record)

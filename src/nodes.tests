@@ -88,7 +88,7 @@ test "a record that came early outlives a crash once it's on disk" {
   replies = first.receive(second.node.greeting())
 
   second.receive(replies[1])
-  second.journal.sync()
+  second.journal.flush()
   second.crash()
   second.receive(replies[0])
   expect second.node.history == first.node.history
@@ -100,14 +100,14 @@ test "a snapshot keeps an early record, and none that came after the last flush"
   replies = first.receive(second.node.greeting())
 
   second.receive(replies[1])
-  second.journal.sync()
+  second.journal.flush()
   second.node.refresh_snapshot(edit snapshot, second.journal)
   expect snapshot.node.early.size == 1
   second.receive(replies[0])
-  second.journal.sync()
+  second.journal.flush()
   second.receive(replies[2])
 
-  second.journal.cut_power(second.journal.unsynced_bytes() - 1)
+  second.journal.cut_power(second.journal.unflushed_bytes() - 1)
   expect Node.recover(snapshot, edit second.journal).history.version().counts == [2, 0, 0]
 }
 

@@ -13,19 +13,19 @@ pub type OrderBook {
 }
   claim every number: Terminal {
     every house: Terminal {
-      listed(@by_house, house).has(number) == any_names(listed(@by_number, number), house)
+      listed(@by_house, house).has(number) == has_order_for(listed(@by_number, number), house)
     }
   }
 
 spec fn listed<T>(lists: Map<Terminal, List<T>>, key: Terminal) -> [T] { lists.get(key) else [] }
 
-spec fn any_names(standing: [Standing], house: Terminal) -> Bool {
+spec fn has_order_for(standing: [Standing], house: Terminal) -> Bool {
   any order in standing { order.house == house }
 }
 
 // Whether one of the number's standing orders names the house.
 pub spec fn OrderBook.names(self, number: Terminal, house: Terminal) -> Bool {
-  any_names(@standing(number), house)
+  has_order_for(@standing(number), house)
 }
 
 pub fn OrderBook.new() -> OrderBook {
@@ -96,7 +96,7 @@ fn unlist(edit by_house: Map<Terminal, List<Terminal>>, number: Terminal, standi
     every house: Terminal {
       listed(by_house, house).has(other)
         == (listed(old by_house, house).has(other)
-          and not (other == number and any_names(standing, house)))
+          and not (other == number and has_order_for(standing, house)))
     }
   }
 
@@ -110,7 +110,7 @@ fn enlist(edit by_house: Map<Terminal, List<Terminal>>, number: Terminal, standi
     every house: Terminal {
       listed(by_house, house).has(other)
         == (listed(old by_house, house).has(other)
-          or (other == number and any_names(standing, house)))
+          or (other == number and has_order_for(standing, house)))
     }
   }
 

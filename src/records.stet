@@ -170,8 +170,8 @@ pub fn Work.conflicts_with(self, other: Work) -> Bool {
 
   match (self, other) {
     (:order(_), _) | (_, :order(_)) => false
-    (:job(steps), _) => any_names(steps, other)
-    (_, :job(steps)) => any_names(steps, self)
+    (:job(steps), _) => shares_a_terminal(steps, other)
+    (_, :job(steps)) => shares_a_terminal(steps, self)
     (:observation(a), :observation(b)) => a.disagrees_with(b)
   }
 }
@@ -208,7 +208,7 @@ pub proof fn one_pair_claimed_twice(a: Work, b: Work, x: Step, y: Step) {
 // them.
 const short_job = 16
 
-fn any_names(steps: [Step], work: Work) -> Bool {
+fn shares_a_terminal(steps: [Step], work: Work) -> Bool {
   claim result == any step in steps {
     work.names(step.connection.from) or work.names(step.connection.to)
   }

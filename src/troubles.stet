@@ -140,7 +140,7 @@ fn starts_of_parted_lines(wiring: Wiring, steps: [Step]) -> List<Terminal> {
       done.action == :connect or passed.has(done.connection.from)
     }
 
-    invariant every other in passed { leads_back(wiring, other, passed, starts) }
+    invariant every other in passed { is_walked_back(wiring, other, passed, starts) }
 
     if step.action == :connect { continue }
     var terminal = step.connection.from
@@ -151,7 +151,7 @@ fn starts_of_parted_lines(wiring: Wiring, steps: [Step]) -> List<Terminal> {
 
       invariant terminal == step.connection.from or passed.has(step.connection.from)
       invariant every other in passed {
-        leads_back(wiring, other, passed, starts)
+        is_walked_back(wiring, other, passed, starts)
           or wiring.at(Side { terminal: other, facing: :exchange })?.from == terminal
       }
 

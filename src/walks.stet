@@ -2,7 +2,7 @@
 part of troubles
 
 // Whether the walk went on from a terminal, or else found that a line starts there.
-spec fn leads_back(
+spec fn is_walked_back(
   wiring: Wiring,
   terminal: Terminal,
   passed: Set<Terminal>,
@@ -22,7 +22,7 @@ proof fn unpassed_line_is_kept(
 ) {
   require every at, step in steps { wiring.allows(steps[..at], step) }
   require every step in steps { step.action == :connect or passed.has(step.connection.from) }
-  require every other in passed { leads_back(wiring, other, passed, starts) }
+  require every other in passed { is_walked_back(wiring, other, passed, starts) }
   require not passed.has(start)
 
   claim if stop_after(wiring, [], start, hops) is some(stop) {
