@@ -181,6 +181,8 @@ proof fn unseen_so_far(
 
   if count > at + 1 and replay(plant, history, sequence[..count - 1]) is some(previous) {
     unseen_so_far(previous, plant, history, sequence, count - 1, at, before, side)
+    prove if previous.doubts.get(side) is some(causes) { previous.blames(side, causes[0].id) }
+    prove if previous.doubts.get(side) is some(causes) { view.blames(side, causes[0].id) }
   } else if filed(history.chains, sequence[at]) is some(record) {
     prove record.work is :observation(observation)
       and leaves_unseen(observation, plant, before.wiring, side)

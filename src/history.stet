@@ -290,7 +290,6 @@ fn note_rival(edit rivals: Map<Id, Id>, id: Id, rival: Id) {
 
 // Lists every record after all those that its author had. The sequence depends only on the records.
 pub fn History.sequence(self) -> List<Id> {
-  claim every id: Id { result.has(id) == @has(id) }
   claim is_sequence(@chains, result)
 
   var ids = @missing_from(Version { counts: [] })

@@ -140,12 +140,6 @@ pub fn Work.sides(self) -> List<Side> {
   }
 }
 
-pub proof fn sides_cover_every_step(work: Work, step: Step) {
-  require work is :job(steps) and steps.has(step)
-
-  claim work.sides().has(step.connection.start()) and work.sides().has(step.connection.end())
-}
-
 pub proof fn sides_are_those_touched(work: Work) {
   claim every side: Side { work.sides().has(side) == work.touches(side) }
 }

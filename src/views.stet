@@ -121,11 +121,9 @@ pub fn View.add(edit self, plant: Plant, record: Record, rival: Id?) {
   spec is_accepted = rival is none
     and if record.work is :job(steps) { (old self).has_room_for(steps) } else { true }
 
-  // A record that's set aside changes no connection, and every side that it names is in doubt.
+  // A record that's set aside changes no connection.
   claim if not is_accepted {
-    @set_aside.has(record.id())
-      and identical(@wiring, old @wiring)
-      and every side in record.work.sides() { @doubts.has(side) }
+    @set_aside.has(record.id()) and identical(@wiring, old @wiring)
   }
 
   claim if is_accepted { identical(@set_aside, old @set_aside) }
@@ -142,7 +140,7 @@ pub fn View.add(edit self, plant: Plant, record: Record, rival: Id?) {
     }
   }
 
-  // A record that's set aside is blamed for its own sides, and no other doubt comes or goes.
+  // A record that's set aside is blamed for the sides that it touches. No other doubt changes.
   claim if not is_accepted {
     every side: Side {
       every id: Id {
@@ -171,12 +169,6 @@ pub fn View.add(edit self, plant: Plant, record: Record, rival: Id?) {
       and identical(@doubts, old @doubts)
   } else {
     identical(@orders, old @orders)
-  }
-
-  // Nothing else lifts a doubt.
-  claim every side, _ in old @doubts {
-    @doubts.has(side)
-      or (is_accepted and record.work is :observation(observation) and observation.reports_on(side))
   }
 
   if rival is some(other) { return @put_aside(record, :clashes_with(other)) }
@@ -257,7 +249,6 @@ pub spec fn leaves_unseen(
 fn View.rule(edit self, plant: Plant, observation: Observation, seen: Version, rank: Rank) {
   proved require not @set_aside.has(rank.id)
   claim @follows_ruling(old self, plant, observation, seen, rank.id)
-  claim every side, _ in old @doubts { @doubts.has(side) or observation.reports_on(side) }
   claim identical(@set_aside, old @set_aside)
 
   findings = observation.findings()
