@@ -159,8 +159,10 @@ fn District.trouble_row(self, line: Line, view: View) -> List<Text>? {
   }
 }
 
+// One of a contest's orders. That can't be a `serves` line, since any order for its number replaces
+// it, and until then every device refuses to order its house for another.
 fn District.standing_text(self, order: Standing) -> Text {
-  id = order.id else return "{@end_text(order.house)} from the start"
+  id = order.id else panic("a serves line is never contested")
   "{@end_text(order.house)} by {@id_text(id)}"
 }
 
