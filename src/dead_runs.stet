@@ -2,7 +2,7 @@
 import ./plant { Plant }
 import ./tracing { Line, Route }
 import ./views { View }
-import ./wiring { Connection, Side, Terminal, Wiring }
+import ./wiring { Side, Terminal, Wiring }
 
 // Whether the route is all of a dead run: a chain that no wire leads into or out of, or a ring that
 // starts at its first pair.
@@ -13,19 +13,15 @@ pub spec fn is_dead_run(plant: Plant, wiring: Wiring, run: [Terminal]) -> Bool {
     and if is_ring(run) {
       every terminal in run { terminal >= run[0] or plant.roles.get(terminal) != :pair }
     } else {
-      not is_led_to(wiring, run[0])
+      wiring.starts_at(run[0])
     }
 }
 
 // Whether the route follows the wires until they end, or first come back to its start.
 pub spec fn is_followed(wiring: Wiring, route: [Terminal]) -> Bool {
-  is_wired(wiring, route)
+  wiring.has_route(route)
     and (every at in 1..route.size - 1 { route[at] != route[0] })
-    and (is_ring(route) or next(wiring, route[route.size - 1]) is none)
-}
-
-pub spec fn is_wired(wiring: Wiring, route: [Terminal]) -> Bool {
-  route.size > 0 and every at in 1..route.size { next(wiring, route[at - 1]) == route[at] }
+    and (is_ring(route) or wiring.ends_at(route[route.size - 1]))
 }
 
 pub spec fn is_ring(route: [Terminal]) -> Bool {
@@ -89,8 +85,11 @@ fn run_from(plant: Plant, view: View, start: Terminal, edit is_walked: List<Bool
     if result is some(run) { one_way_to_follow(view.wiring, run, other.route) }
   }
 
-  if plant.roles[start] != :pair or next(view.wiring, start) is none { return none }
-  if is_led_to(view.wiring, start) { return ring_from(view.wiring, start, edit is_walked) }
+  if plant.roles[start] != :pair or view.wiring.next(start) is none { return none }
+  if view.wiring.previous(start) is not none {
+    return ring_from(view.wiring, start, edit is_walked)
+  }
+
   tracing.trace(view, start).route
 }
 
@@ -99,8 +98,8 @@ spec fn is_walked_up_to(plant: Plant, wiring: Wiring, is_walked: [Bool], count: 
   (every pair: Terminal {
     if pair < count
         and plant.roles.get(pair) == :pair
-        and is_led_to(wiring, pair)
-        and next(wiring, pair) is not none {
+        and not wiring.starts_at(pair)
+        and not wiring.ends_at(pair) {
       is_walked.get(pair) == true
     }
   })
@@ -128,7 +127,7 @@ fn ring_from(wiring: Wiring, start: Terminal, edit is_walked: List<Bool>) -> Rou
 
   // It finds the ring if none of that was walked, and doesn't walk any other.
   claim every ring: Candidate {
-    if is_wired(wiring, ring.route)
+    if wiring.has_route(ring.route)
         and is_ring(ring.route)
         and every stop in ring.route { (old is_walked).get(stop) != true } {
       (if ring.route[0] == start and is_followed(wiring, ring.route) { result is not none })
@@ -138,7 +137,7 @@ fn ring_from(wiring: Wiring, start: Terminal, edit is_walked: List<Bool>) -> Rou
 
   var route: Route = [start], terminal = start
   while not is_walked[terminal] {
-    invariant route[0] == start and route[route.size - 1] == terminal and is_wired(wiring, route)
+    invariant route[0] == start and route[route.size - 1] == terminal and wiring.has_route(route)
     invariant every later in 0..route.size {
       every earlier in 0..later { route[earlier] != route[later] }
     }
@@ -149,32 +148,18 @@ fn ring_from(wiring: Wiring, start: Terminal, edit is_walked: List<Bool>) -> Rou
     }
 
     invariant every ring: Candidate {
-      if is_wired(wiring, ring.route) and is_ring(ring.route) {
+      if wiring.has_route(ring.route) and is_ring(ring.route) {
         every stop in route { ring.route.has(stop) == ring.route.has(start) }
       }
     }
 
     is_walked[terminal] = true
-    terminal = try next(wiring, terminal)
+    terminal = try wiring.next(terminal)
     route.push(terminal)
     if terminal == start { return route }
   }
 
   none
-}
-
-fn next(wiring: Wiring, terminal: Terminal) -> Terminal? {
-  claim every to: Terminal {
-    (result == to) == wiring.holds(Connection { from: terminal, to })
-  }
-
-  wiring.at(Side { terminal, facing: :house })?.to
-}
-
-fn is_led_to(wiring: Wiring, terminal: Terminal) -> Bool {
-  claim result == any wire: Connection { wiring.holds(wire) and wire.to == terminal }
-
-  wiring.at(Side { terminal, facing: :exchange }) is not none
 }
 
 // No terminal is offered both as spare and once cleared, or in two rows.
@@ -211,9 +196,9 @@ pub proof fn offered_runs_are_really_dead(
   }
 
   claim is_dead_run(plant, real, run)
-  claim if is_wired(real, route)
+  claim if real.has_route(route)
       and plant.roles.get(route[0]) == :exchange
-      and not is_led_to(real, route[0]) {
+      and real.starts_at(route[0]) {
     every terminal in route { not run.has(terminal) }
   } by {
     no_way_into_a_dead_run(plant, real, run, route, route.size)
@@ -237,7 +222,7 @@ proof fn no_way_into_a_dead_run(
   route: [Terminal],
   count: Int,
 ) {
-  require is_dead_run(plant, wiring, run), is_wired(wiring, route), 0 < count <= route.size
+  require is_dead_run(plant, wiring, run), wiring.has_route(route), 0 < count <= route.size
 
   claim every at in 0..count {
     if run.has(route[at]) { run.has(route[0]) }
@@ -255,7 +240,7 @@ proof fn one_way_to_follow(wiring: Wiring, a: [Terminal], b: [Terminal]) {
 }
 
 proof fn same_so_far(wiring: Wiring, a: [Terminal], b: [Terminal], count: Int) {
-  require is_wired(wiring, a), is_wired(wiring, b), a[0] == b[0], 0 < count <= min(a.size, b.size)
+  require wiring.has_route(a), wiring.has_route(b), a[0] == b[0], 0 < count <= min(a.size, b.size)
 
   claim every at in 0..count { a[at] == b[at] }
 

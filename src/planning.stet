@@ -6,7 +6,7 @@ import ./records { ServiceOrder }
 import ./tracing
 import ./troubles
 import ./views { View }
-import ./wiring { Action, Side, Step, Terminal }
+import ./wiring { Action, Step, Terminal }
 
 const lines_per_area = 6
 const extra_pairs = 2
@@ -152,7 +152,7 @@ fn Planner.put_on(self, route: [Terminal], cabinet: Size, pair: Terminal) -> Lis
 // Recovers a stretch of wire that a clash left with no way to the exchange.
 fn Planner.tidy_up(self) -> List<Step>? {
   for pair in @area.cabinets[0] + @area.cabinets[1] {
-    if @view.wiring.at(Side { terminal: pair, facing: :exchange }) is not none { continue }
+    if @view.wiring.previous(pair) is not none { continue }
     stub = tracing.trace(@view, pair)
     if stub.route.size > 1 and not stub.is_uncertain { return @steps(:disconnect, stub.route) }
   }

@@ -139,22 +139,13 @@ pub proof fn troubles_are_real(
   }
 
   claim match trouble_on(plant, view, line) {
-    none => runs_to(real, line.route, house)
-    some(:cut_off(_, stop)) => runs_to(real, line.route, stop) and plant.roles.get(stop) != :house
+    none => real.runs_to(line.route, house)
+    some(:cut_off(_, stop)) => real.runs_to(line.route, stop) and plant.roles.get(stop) != :house
     some(:crossed(_, reached)) =>
-      runs_to(real, line.route, reached) and plant.roles.get(reached) == :house and reached != house
+      real.runs_to(line.route, reached) and plant.roles.get(reached) == :house and reached != house
     some(:unsure(_)) => any terminal in line.route { view.is_disputed(terminal) }
     some(:contested | :unordered(_)) => false
   }
-}
-
-// Whether the wires follow the route as far as `end`, and stop there.
-pub spec fn runs_to(wiring: Wiring, route: [Terminal], end: Terminal) -> Bool {
-  route.last() == end
-    and wiring.at(Side { terminal: end, facing: :house }) is none
-    and every at in 1..route.size {
-      wiring.at(Side { terminal: route[at - 1], facing: :house })?.to == route[at]
-    }
 }
 
 // Technicians who have the same records see the same troubles.

@@ -3,7 +3,7 @@
 import ./plant { Plant }
 import ./records { Id }
 import ./views { View }
-import ./wiring { Connection, Side, Terminal }
+import ./wiring { Side, Terminal }
 
 // `route` starts at the exchange, and goes as far as the accepted connections do.
 pub data Line { route: Route, is_uncertain: Bool }
@@ -14,23 +14,17 @@ pub fn Line.end(self) -> Terminal { @route[@route.size - 1] }
 
 // Whether the line follows accepted connections from `start` until there are no more.
 pub spec fn Line.is_traced_from(self, start: Terminal, view: View) -> Bool {
-  @route[0] == start
-    and view.wiring.at(Side { terminal: @route[@route.size - 1], facing: :house }) is none
-    and every at in 1..@route.size {
-      view.wiring.holds(Connection { from: @route[at - 1], to: @route[at] })
-    }
+  @route[0] == start and view.wiring.runs_to(@route, @route[@route.size - 1])
 }
 
 pub fn trace(view: View, start: Terminal) -> Line {
   // No other terminal can be reached twice, since it has one way in. So this rules out a loop.
-  require view.wiring.at(Side { terminal: start, facing: :exchange }) is none
+  require view.wiring.previous(start) is none
   claim result.is_traced_from(start, view)
   claim result.is_uncertain == any terminal in result.route { view.is_disputed(terminal) }
 
   var route: Route = [start]
-  while view.wiring.at(Side { terminal: route[route.size - 1], facing: :house }) is some(next) {
-    route.push(next.to)
-  }
+  while view.wiring.next(route[route.size - 1]) is some(next) { route.push(next) }
 
   Line { route, is_uncertain: route.any(terminal => view.is_disputed(terminal)) }
 }

@@ -72,8 +72,8 @@ pub data Cut { number: Terminal, house: Terminal }
 // A line runs from a terminal that no wire leads to, as far as one that none leads on from.
 pub spec fn cuts_off(view: View, steps: [Step], cut: Cut) -> Bool {
   view.orders.names(cut.number, cut.house)
-    and view.wiring.at(Side { terminal: cut.number, facing: :exchange }) is none
-    and view.wiring.at(Side { terminal: cut.house, facing: :house }) is none
+    and view.wiring.starts_at(cut.number)
+    and view.wiring.ends_at(cut.house)
     and reaches(view.wiring, [], cut.number, cut.house)
     and not reaches(view.wiring, steps, cut.number, cut.house)
 }
@@ -126,7 +126,7 @@ fn starts_of_parted_lines(wiring: Wiring, steps: [Step]) -> List<Terminal> {
   claim every start: Terminal {
     every hops: Hops {
       if (every at, step in steps { wiring.allows(steps[..at], step) })
-          and wiring.at(Side { terminal: start, facing: :exchange }) is none
+          and wiring.starts_at(start)
           and not result.has(start)
           and stop_after(wiring, [], start, hops.count) is some(stop) {
         stop_after(wiring, steps, start, hops.count) == stop
@@ -155,12 +155,10 @@ fn starts_of_parted_lines(wiring: Wiring, steps: [Step]) -> List<Terminal> {
           or wiring.at(Side { terminal: other, facing: :exchange })?.from == terminal
       }
 
-      wire = wiring.at(Side { terminal, facing: :exchange }) else {
+      terminal = wiring.previous(terminal) else {
         starts.push(terminal)
         break
       }
-
-      terminal = wire.from
     }
   }
 
@@ -198,11 +196,7 @@ fn Rewiring.new(wiring: Wiring, steps: [Step]) -> Rewiring {
 }
 
 fn next_stop(wiring: Wiring, moved: Map<Terminal, Terminal?>, terminal: Terminal) -> Terminal? {
-  if moved.has(terminal) {
-    moved[terminal]
-  } else {
-    wiring.at(Side { terminal, facing: :house })?.to
-  }
+  if moved.has(terminal) { moved[terminal] } else { wiring.next(terminal) }
 }
 
 fn Rewiring.end_of(self, number: Terminal) -> Terminal {

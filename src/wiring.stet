@@ -65,6 +65,46 @@ pub proof fn one_connection_per_side(wiring: Wiring, a: Connection, b: Connectio
   claim if a.from == b.from or a.to == b.to { a == b }
 }
 
+// The terminal that's one wire further from the exchange.
+pub fn Wiring.next(self, terminal: Terminal) -> Terminal? {
+  claim every to: Terminal { (result == to) == @holds(Connection { from: terminal, to }) }
+
+  @at(Side { terminal, facing: :house })?.to
+}
+
+// The terminal that's one wire nearer to the exchange.
+pub fn Wiring.previous(self, terminal: Terminal) -> Terminal? {
+  claim every from: Terminal {
+    (result == from) == @holds(Connection { from, to: terminal })
+  }
+
+  @at(Side { terminal, facing: :exchange })?.from
+}
+
+// Whether a wire joins each of the route's terminals to the next. Claims about routes use this and
+// the two below, which read the sides themselves, so a slip in `next` or `previous` can't fool
+// them.
+pub spec fn Wiring.has_route(self, route: [Terminal]) -> Bool {
+  route.size > 0 and every at in 1..route.size {
+    @at(Side { terminal: route[at - 1], facing: :house })?.to == route[at]
+  }
+}
+
+// Whether no wire leads to the terminal.
+pub spec fn Wiring.starts_at(self, terminal: Terminal) -> Bool {
+  @at(Side { terminal, facing: :exchange }) is none
+}
+
+// Whether no wire leads on from the terminal.
+pub spec fn Wiring.ends_at(self, terminal: Terminal) -> Bool {
+  @at(Side { terminal, facing: :house }) is none
+}
+
+// Whether the wires follow the route as far as `end`, and stop there.
+pub spec fn Wiring.runs_to(self, route: [Terminal], end: Terminal) -> Bool {
+  @has_route(route) and route.last() == end and @ends_at(end)
+}
+
 // What a side holds once all of the steps have been taken.
 pub spec fn Wiring.after(self, steps: [Step], side: Side) -> Connection? {
   last = steps.last() else return @at(side)
