@@ -1,6 +1,6 @@
 // The terminals of a district, and how they were wired and ordered before anybody recorded any
 // work. Every technician starts with the same plant.
-import unicode
+import ./naming { Names }
 import ./orders { OrderBook }
 import ./records { ServiceOrder, Version }
 import ./wiring { Connection, Step, Terminal, Wiring }
@@ -42,29 +42,18 @@ pub type Plant {
   pub readonly wiring: Wiring = Wiring.new(),
   // This is frozen so that each merge can start from it without a copy.
   pub readonly orders: Frozen<OrderBook> = Frozen.of(OrderBook.new()),
-  names: List<Text> = [],
-  // The keys are in Unicode's form NFC, so that every spelling of a name has the same one.
-  by_name: Map<Text, Terminal> = Map(),
+  names: Names = Names.new(),
 }
   // The orders that everybody starts with aren't records.
   claim every number: Terminal {
     every order in @orders.standing(number) { order.id is none }
   }
-  claim every terminal, name in @names { @by_name.get(unicode.nfc(name)) == terminal }
-  // No two terminals have one name, even in different spellings.
-  claim every a, name in @names {
-    every b, other in @names { a == b or unicode.nfc(name) != unicode.nfc(other) }
-  }
 
 pub fn Plant.new() -> Plant { Plant {} }
 
 pub fn Plant.add(edit self, name: Str, role: Role) -> ignorable Terminal {
-  key = unicode.nfc(name)
-  if @by_name.has(key) { fail PlantError.named_twice(name) }
-  terminal = @names.size
-  @names.push(name)
+  terminal = @names.add(name) else fail PlantError.named_twice(name)
   @roles.push(role)
-  @by_name[key] = terminal
   terminal
 }
 
@@ -74,15 +63,10 @@ pub fn Plant.terminals(self) -> List<Terminal> {
   List.filled_by(@roles.size, at => at)
 }
 
-pub fn Plant.name(self, terminal: Terminal) -> Str { @names[terminal] }
+pub fn Plant.name(self, terminal: Terminal) -> Str { @names.listed[terminal] }
 
-// The name has to be spelled as it was listed.
 pub fn Plant.find(self, name: Str) -> Terminal {
-  if @by_name.get(unicode.nfc(name)) is some(terminal) and @name(terminal) == name {
-    return terminal
-  }
-
-  fail PlantError.unknown(name)
+  @names.find(name) else fail PlantError.unknown(name)
 }
 
 // Returns the connection between two terminals, if a line could run that way.

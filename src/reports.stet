@@ -3,6 +3,7 @@ import unicode
 import ./crews { Crew }
 import ./dead_runs
 import ./history { History }
+import ./naming { Names, dispute_mark, leads_to, nothing, open_end }
 import ./nodes { Refusal }
 import ./orders { Standing }
 import ./plant { Plant }
@@ -12,20 +13,10 @@ import ./troubles
 import ./views { Reason, View }
 import ./wiring { Step, Terminal }
 
-// The word for the far end of a bare side, or for no house, in scripts and in reports.
-pub const nothing = "nothing"
-
-// What a report puts between the stops of a route, and after one that ends short of a house.
-const leads_to = ">"
-const open_end = "(open)"
-
-// A name that was one of these would be misread in a report.
-pub const reserved_words: List<Text> = [nothing, leads_to, open_end]
-
 // Everything that has a name.
-pub data District { plant: Plant, technicians: List<Text> }
+pub data District { plant: Plant, technicians: Names }
 
-pub fn District.id_text(self, id: Id) -> Text { "{@technicians[id.author]}#{id.index + 1}" }
+pub fn District.id_text(self, id: Id) -> Text { "{@technicians.listed[id.author]}#{id.index + 1}" }
 
 // Writes work as a script does, with consecutive steps joined into routes.
 pub fn District.work_text(self, work: Work) -> Text {
@@ -62,13 +53,13 @@ pub fn District.tell_record(self, id: Id, work: Work) -> Text {
 
 // Tells of a crash in the middle of a save. `survivor` is the record's id, if it was all written.
 pub fn District.tell_crash(self, author: Author, work: Work, survivor: Id?) -> Text {
-  name = @technicians[author]
+  name = @technicians.listed[author]
   id = survivor else return "{name} crashes while saving, and none of it is recorded\n"
   "{name} crashes while saving, but all of it is recorded\n" + @tell_record(id, work)
 }
 
 pub fn District.tell_refusal(self, author: Author, refusal: Refusal) -> Text {
-  name = @technicians[author]
+  name = @technicians.listed[author]
   match refusal {
     :objection(reason) => "{name}'s job is refused: it {@reason_text(reason)}\n"
     :cuts_off(cut) => "{name}'s job is refused: it would cut {@plant.name(cut.number)} off from {@plant.name(cut.house)}\n"
@@ -114,7 +105,7 @@ fn section(title: Str, rows: [List<Text>]) -> Text {
 
 fn District.line_row(self, line: Line, view: View) -> List<Text> {
   var stops = line.route.map(
-    terminal => "{@plant.name(terminal)}{if view.is_disputed(terminal) { "?" } else { "" }}"
+    terminal => "{@plant.name(terminal)}{if view.is_disputed(terminal) { dispute_mark } else { "" }}"
   )
   if @plant.roles[line.end()] != :house { stops.push(open_end) }
   [if line.is_uncertain { "uncertain" } else { "certain" }, stops.join(" {leads_to} ")]

@@ -4,7 +4,9 @@ import ./samples { ann, bob, connect, cy, disconnect, found, history_of, merged,
 import ./scripts
 
 fn district() -> District {
-  District { plant: samples.district(), technicians: ["ann", "bob", "cy"] }
+  var technicians = Names.new()
+  for name in ["ann", "bob", "cy"] { expect technicians.add(name) is not none }
+  District { plant: samples.district(), technicians }
 }
 
 fn report_on(records: [Record]) -> Text { district().report(history_of(records), merged(records)) }

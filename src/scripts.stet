@@ -1,9 +1,9 @@
 // Reads a script, which describes a district and then what its technicians do. README.md has the
 // syntax.
-import unicode
+import ./naming { BadName, Names, check_name, nothing }
 import ./plant { Plant, PlantError, Role }
 import ./records { Author, Observation, Work }
-import ./reports { District, nothing, reserved_words }
+import ./reports { District }
 import ./wiring { Action, Step, Terminal }
 
 pub type Event =
@@ -20,13 +20,17 @@ pub data ScriptError { line_number: Int, message: Text }
 data Mistake { message: Text }
 
 pub fn parse(text: Str) -> Script {
-  var script = Script { district: District { plant: Plant.new(), technicians: [] }, events: [] }
+  var script = Script {
+    district: District { plant: Plant.new(), technicians: Names.new() },
+    events: [],
+  }
 
   // `lines` doesn't end a line at a CR that has no LF after it.
   for index, line in text.lines().flat_map(part => part.split('\r').list()) {
     script.read_line(line) catch e {
       message = match e {
         Mistake(mistake) => mistake.message
+        BadName(error) => error.text()
         PlantError(error) => error.text()
       }
 
@@ -69,35 +73,15 @@ fn without_comment(line: Str) -> Str {
 
 fn add_technician(edit district: District, name: Str) {
   check_name(name)
-  normal_form = unicode.nfc(name)
-  if district.technicians.any(other => unicode.nfc(other) == normal_form) {
+  if district.technicians.add(name) is none {
     fail Mistake { message: "there's already a technician named {name}" }
   }
-
-  district.technicians.push(name)
 }
 
 fn add_terminals(edit plant: Plant, names: [Str], role: Role) {
   for name in names {
     check_name(name)
     plant.add(name, role)
-  }
-}
-
-fn check_name(name: Str) {
-  for char in name.chars {
-    if char.is_space() or unicode.is_default_ignorable(char) {
-      code = Int(char).hex(4).upper_ascii()
-      fail Mistake { message: "\"{name}\" can't be a name, as it has U+{code} in it" }
-    }
-  }
-
-  // A report puts a question mark after a disputed terminal, so a name mustn't bring its own.
-  if reserved_words.has(name)
-      or name == ","
-      or name.has('?')
-      or name.chars.any(char => char.is_unsafe_to_print()) {
-    fail Mistake { message: "\"{name}\" can't be a name" }
   }
 }
 
@@ -108,7 +92,7 @@ fn read_event(district: District, words: [Str]) -> Event {
     ["crash", "during", "job" | "observe" | "order", name, ..] => {
       :write_and_crash(find_technician(district, name), read_work(district.plant, words[2..]))
     }
-    ["sync"] => :sync(List.filled_by(district.technicians.size, author => author))
+    ["sync"] => :sync(List.filled_by(district.technicians.listed.size, author => author))
     ["sync", ..] => {
       members = Set.of(words[1..].map(name => find_technician(district, name)))
       if members.size < 2 { fail Mistake { message: "it takes two technicians to sync" } }

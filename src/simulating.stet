@@ -5,6 +5,7 @@ import random { Rng }
 import ./copper { Copper }
 import ./crews { Conditions, Crew }
 import ./merging
+import ./naming { Names }
 import ./network { Percent, happens }
 import ./planning { LineCount, Town }
 import ./records { Author, Id, Work }
@@ -59,7 +60,12 @@ pub fn simulate_day(plan: Plan, conditions: Conditions) -> Outcome {
 }
 
 fn Day.new(town: Town, crew_size: CrewSize, conditions: Conditions) -> Day {
-  technicians = List.filled_by(crew_size, at => "{first_names.get(at) else "tech{at + 1}"}")
+  var technicians = Names.new()
+  for at in 0..crew_size {
+    _ = technicians.add(first_names.get(at) else "tech{at + 1}")
+      else panic("these names all differ")
+  }
+
   Day {
     district: District { plant: town.plant, technicians },
     crew: Crew.new(crew_size, town.plant, conditions),
@@ -145,7 +151,7 @@ fn Day.review(edit self, title: Str) -> Bool {
 
 fn Day.find_fault(edit self) -> Text? {
   merged = merging.merge(@district.plant, @crew.history(foreman))
-  for author, name in @district.technicians {
+  for author, name in @district.technicians.listed {
     for id, work in @confirmed {
       history = @crew.history(author)
       if not history.has(id) or history.record(id).work != work {
