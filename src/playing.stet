@@ -1,43 +1,42 @@
 // Plays a script on a simulated crew, and tells what happens.
 import ./crews { Conditions, Crew }
-import ./reports { District }
+import ./reports { Narrator }
 import ./scripts { Event, Script }
 
 pub fn play(script: Script, conditions: Conditions) -> Text {
   district = script.district
+  narrator = Narrator.new(district)
   var crew = Crew.new(district.technicians.listed.size, district.plant, conditions), story = ""
-  for event in script.events { story.add(play_event(district, edit crew, event)) }
+  for event in script.events { story.add(play_event(narrator, edit crew, event)) }
 
-  story + reports.network_summary(crew)
+  story + reports.tell_network(crew)
 }
 
-fn play_event(district: District, edit crew: Crew, event: Event) -> Text {
+fn play_event(narrator: Narrator, edit crew: Crew, event: Event) -> Text {
   match event {
     :write(author, work) => {
-      id = crew.write(author, work) catch refusal { return district.tell_refusal(author, refusal) }
+      id = crew.write(author, work) catch refusal { return narrator.tell_refusal(author, refusal) }
 
-      district.tell_record(id, work)
+      narrator.tell_record(id, work)
     }
     :write_and_crash(author, work) => {
-      name = district.technicians.listed[author]
       survivor = crew.write_and_crash(author, work) catch refusal {
-        return district.tell_refusal(author, refusal) + "{name} crashes and restarts\n"
+        return narrator.tell_refusal(author, refusal) + narrator.tell_crash(author)
       }
 
-      district.tell_crash(author, work, survivor)
+      narrator.tell_crash_during_save(author, work, survivor)
     }
     :sync(members) => {
       crew.sync(members)
-      "in sync: {members.map(author => district.technicians.listed[author]).join(", ")}\n"
+      narrator.tell_sync(members)
     }
     :crash(author) => {
       crew.crash(author)
-      "{district.technicians.listed[author]} crashes and restarts\n"
+      narrator.tell_crash(author)
     }
     :show(author) => {
       view = crew.view(author)
-      report = district.report(crew.history(author), view.value)
-      "\nWhat {district.technicians.listed[author]} sees\n{report}\n"
+      narrator.tell_view(author, crew.history(author), view.value)
     }
   }
 }

@@ -1,9 +1,12 @@
 // Puts views, records and reasons into words.
+part telling
+
 import unicode
 import ./crews { Crew }
 import ./dead_runs
+import ./districts { District }
 import ./history { History }
-import ./naming { Names, dispute_mark, leads_to, nothing, open_end }
+import ./naming { dispute_mark, leads_to, nothing, open_end }
 import ./nodes { Refusal }
 import ./orders { Standing }
 import ./plant { Plant }
@@ -13,13 +16,17 @@ import ./troubles
 import ./views { Reason, View }
 import ./wiring { Step, Terminal }
 
-// Everything that has a name.
-pub data District { plant: Plant, technicians: Names }
+// Describes what happens in a district, by the names of its terminals and technicians.
+pub type Narrator { plant: read Plant, technicians: [Text] }
 
-pub fn District.id_text(self, id: Id) -> Text { "{@technicians.listed[id.author]}#{id.index + 1}" }
+pub fn Narrator.new(district: District) -> Narrator {
+  Narrator { plant: district.plant, technicians: district.technicians.listed }
+}
+
+pub fn Narrator.id_text(self, id: Id) -> Text { "{@technicians[id.author]}#{id.index + 1}" }
 
 // Writes work as a script does, with consecutive steps joined into routes.
-pub fn District.work_text(self, work: Work) -> Text {
+pub fn Narrator.work_text(self, work: Work) -> Text {
   match work {
     :job(steps) => @steps_text(steps)
     :observation(seen) =>
@@ -28,9 +35,9 @@ pub fn District.work_text(self, work: Work) -> Text {
   }
 }
 
-fn District.end_text(self, end: Terminal?) -> Str { @plant.name(end else return nothing) }
+fn Narrator.end_text(self, end: Terminal?) -> Str { @plant.name(end else return nothing) }
 
-fn District.steps_text(self, steps: [Step]) -> Text {
+fn Narrator.steps_text(self, steps: [Step]) -> Text {
   var text = ""
   for at, step in steps {
     continues = at > 0
@@ -47,28 +54,7 @@ fn District.steps_text(self, steps: [Step]) -> Text {
   text
 }
 
-pub fn District.tell_record(self, id: Id, work: Work) -> Text {
-  "{@id_text(id)}: {@work_text(work)}\n"
-}
-
-// Tells of a crash in the middle of a save. `survivor` is the record's id, if it was all written.
-pub fn District.tell_crash(self, author: Author, work: Work, survivor: Id?) -> Text {
-  name = @technicians.listed[author]
-  id = survivor else return "{name} crashes while saving, and none of it is recorded\n"
-  "{name} crashes while saving, but all of it is recorded\n" + @tell_record(id, work)
-}
-
-pub fn District.tell_refusal(self, author: Author, refusal: Refusal) -> Text {
-  name = @technicians.listed[author]
-  match refusal {
-    :objection(reason) => "{name}'s job is refused: it {@reason_text(reason)}\n"
-    :cuts_off(cut) => "{name}'s job is refused: it would cut {@plant.name(cut.number)} off from {@plant.name(cut.house)}\n"
-    :house_taken(house, by) =>
-      "{name}'s order is refused: {@plant.name(house)} is ordered for {@plant.name(by)}\n"
-  }
-}
-
-fn District.reason_text(self, reason: Reason) -> Text {
+fn Narrator.reason_text(self, reason: Reason) -> Text {
   match reason {
     :clashes_with(id) => "clashes with {@id_text(id)}"
     :depends_on(id, terminal) =>
@@ -82,7 +68,7 @@ fn District.reason_text(self, reason: Reason) -> Text {
 
 // The lines, their troubles if there are any orders, the records that were set aside, the terminals
 // to inspect, the spare pairs and any that would be spare once cleared.
-pub fn District.report(self, history: History, view: View) -> Text {
+pub fn Narrator.report(self, history: History, view: View) -> Text {
   lines = tracing.lines(@plant, view)
   spares = tracing.spares(@plant, view).map(terminal => @plant.name(terminal))
   section("Lines", lines.map(line => @line_row(line, view)))
@@ -103,7 +89,7 @@ fn section(title: Str, rows: [List<Text>]) -> Text {
   text
 }
 
-fn District.line_row(self, line: Line, view: View) -> List<Text> {
+fn Narrator.line_row(self, line: Line, view: View) -> List<Text> {
   var stops = line.route.map(
     terminal => "{@plant.name(terminal)}{if view.is_disputed(terminal) { dispute_mark } else { "" }}"
   )
@@ -111,22 +97,22 @@ fn District.line_row(self, line: Line, view: View) -> List<Text> {
   [if line.is_uncertain { "uncertain" } else { "certain" }, stops.join(" {leads_to} ")]
 }
 
-fn District.dead_runs_section(self, view: View) -> Text {
+fn Narrator.dead_runs_section(self, view: View) -> Text {
   runs = dead_runs.offered(@plant, view)
   if runs.is_empty() { return "" }
   section("Spare once cleared", runs.map(run => @run_row(run)))
 }
 
-fn District.run_row(self, run: [Terminal]) -> List<Text> {
+fn Narrator.run_row(self, run: [Terminal]) -> List<Text> {
   [run.map(terminal => @plant.name(terminal)).join(" {leads_to} ")]
 }
 
-fn District.troubles_section(self, view: View, lines: [Line]) -> Text {
+fn Narrator.troubles_section(self, view: View, lines: [Line]) -> Text {
   if view.orders.is_empty() { return "" }
   section("Troubles", lines.filter_map(line => @trouble_row(line, view)))
 }
 
-fn District.trouble_row(self, line: Line, view: View) -> List<Text>? {
+fn Narrator.trouble_row(self, line: Line, view: View) -> List<Text>? {
   number = line.route[0]
   name = @plant.name(number)
   match try troubles.trouble_on(@plant, view, line) {
@@ -152,17 +138,17 @@ fn District.trouble_row(self, line: Line, view: View) -> List<Text>? {
 
 // One of a contest's orders. That can't be a `serves` line, since any order for its number replaces
 // it, and until then every device refuses to order its house for another.
-fn District.standing_text(self, order: Standing) -> Text {
+fn Narrator.standing_text(self, order: Standing) -> Text {
   id = order.id else panic("a serves line is never contested")
   "{@end_text(order.house)} by {@id_text(id)}"
 }
 
-fn District.inspect_row(self, terminal: Terminal, view: View) -> List<Text> {
+fn Narrator.inspect_row(self, terminal: Terminal, view: View) -> List<Text> {
   [@plant.name(terminal), "because of " + view.causes(terminal).map(id => @id_text(id)).join(", ")]
 }
 
 // Two rows for each record: what it said, and then why it was set aside and what that leaves.
-fn District.set_aside_rows(self, history: History, view: View, lines: [Line]) -> List<List<Text>> {
+fn Narrator.set_aside_rows(self, history: History, view: View, lines: [Line]) -> List<List<Text>> {
   doubted = tracing.lines_in_doubt(view, lines)
   var rows = List<List<Text>>()
   for id, reason in view.set_aside {
@@ -177,10 +163,4 @@ fn District.set_aside_rows(self, history: History, view: View, lines: [Line]) ->
   }
 
   rows
-}
-
-pub fn network_summary(crew: Crew) -> Text {
-  counts = crew.network.counts
-  "Network: {counts.sent.with_noun("message")}, {counts.lost.with_commas()} lost, "
-    + "{counts.repeated.with_commas()} repeated; {crew.crashes.with_noun("crash", "crashes")}\n"
 }

@@ -1,15 +1,17 @@
 import ./days { Habits, any_day }
 import ./records { Record }
-import ./samples { ann, bob, connect, cy, disconnect, found, history_of, merged, ordered, written }
+import ./samples {
+  ann, bob, connect, cy, disconnect, district, found, history_of, merged, ordered, written,
+}
 import ./scripts
 
-fn district() -> District {
-  var technicians = Names.new()
-  for name in ["ann", "bob", "cy"] { expect technicians.add(name) is not none }
-  District { plant: samples.district(), technicians }
+fn printed(history: History, view: View) -> Text {
+  var named = District { ..District.new(), plant: district() }
+  for name in ["ann", "bob", "cy"] { expect named.technicians.add(name) is not none }
+  Narrator.new(named).report(history, view)
 }
 
-fn report_on(records: [Record]) -> Text { district().report(history_of(records), merged(records)) }
+fn report_on(records: [Record]) -> Text { printed(history_of(records), merged(records)) }
 
 test "a report says which lines each record puts in doubt" {
   expect report_on([
@@ -84,7 +86,7 @@ test "a contest lists its orders as they're merged, and an uncertain line isn't 
 test "no word that a report adds to a route can be a name" {
   // This leaves one line complete, one disputed and one that stops short.
   report = report_on([written(ann, [0, 0, 0], :job([connect(1, 5)]))])
-  plant = district().plant
+  plant = district()
   names = plant.terminals().map(terminal => plant.name(terminal))
   var added = Set<Text>()
   for row in report.lines()[1..4] {
@@ -107,7 +109,7 @@ test "the printed report never calls a disputed terminal spare, or its line cert
   var day = any_day(seed, each(Habits.all))
   view = day.crew.view(0).value
   plant = day.plant
-  report = district().report(day.crew.history(0), view)
+  report = printed(day.crew.history(0), view)
   rows = report.lines()[1..4].map(row => row.words().list())
   (_, some(lists)) = report.cut_text("Inspect:") else panic("a report says what to inspect")
   (inspect, some(spare)) = lists.cut_text("Spare:") else panic("a report lists the spares")
@@ -132,7 +134,7 @@ test "the printed report puts no pair in two places, and loses none once all is 
   var day = any_day(seed, each(Habits.all))
   if each(false, true) { day.inspect_until_settled(seed) }
   view = day.crew.view(0).value
-  report = district().report(day.crew.history(0), view)
+  report = printed(day.crew.history(0), view)
   (lines, _) = report.cut_text("Set aside:")
   (_, some(offers)) = report.cut_text("Spare:") else panic("a report lists the spares")
 

@@ -1,9 +1,9 @@
 // Reads a script, which describes a district and then what its technicians do. README.md has the
 // syntax.
-import ./naming { BadName, Names, check_name, nothing }
+import ./districts { District }
+import ./naming { BadName, check_name, nothing }
 import ./plant { Plant, PlantError, Role }
 import ./records { Author, Observation, Work }
-import ./reports { District }
 import ./wiring { Action, Step, Terminal }
 
 pub type Event =
@@ -20,10 +20,7 @@ pub data ScriptError { line_number: Int, message: Text }
 data Mistake { message: Text }
 
 pub fn parse(text: Str) -> Script {
-  var script = Script {
-    district: District { plant: Plant.new(), technicians: Names.new() },
-    events: [],
-  }
+  var script = Script { district: District.new(), events: [] }
 
   // `lines` doesn't end a line at a CR that has no LF after it.
   for index, line in text.lines().flat_map(part => part.split('\r').list()) {

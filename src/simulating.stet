@@ -4,12 +4,13 @@ import cli
 import random { Rng }
 import ./copper { Copper }
 import ./crews { Conditions, Crew }
+import ./districts { District }
 import ./merging
 import ./naming { Names }
 import ./network { Percent, happens }
 import ./planning { LineCount, Town }
 import ./records { Author, Id, Work }
-import ./reports { District }
+import ./reports { Narrator, Occasion }
 import ./tracing
 import ./troubles
 import ./views { View }
@@ -50,13 +51,13 @@ pub fn simulate_day(plan: Plan, conditions: Conditions) -> Outcome {
   town = Town.new(plan.lines, plan.orders)
   var day = Day.new(town, plan.technicians, conditions)
   day.work(town, plan, conditions)
-  var is_sound = day.review("At the end of the day")
+  var is_sound = day.review(:end_of_day)
   if plan.inspect {
     day.inspect_disputes()
-    if not day.review("After the inspection") { is_sound = false }
+    if not day.review(:after_inspection) { is_sound = false }
   }
 
-  Outcome { story: day.story + reports.network_summary(day.crew), is_sound }
+  Outcome { story: day.story + reports.tell_network(day.crew), is_sound }
 }
 
 fn Day.new(town: Town, crew_size: CrewSize, conditions: Conditions) -> Day {
@@ -72,6 +73,8 @@ fn Day.new(town: Town, crew_size: CrewSize, conditions: Conditions) -> Day {
     copper: Copper.new(town.plant),
   }
 }
+
+fn Day.narrator(self) -> Narrator { Narrator.new(@district) }
 
 fn Day.work(edit self, town: Town, plan: Plan, conditions: Conditions) {
   var rng = random.stream(conditions.seed, 2)
@@ -109,12 +112,12 @@ fn Day.visit(edit self, author: Author, work: Work, crashes: Bool) {
 fn Day.try_to_record(edit self, author: Author, work: Work, crashes: Bool) -> Id? {
   if crashes {
     survivor = @crew.write_and_crash(author, work)
-    @story.add(@district.tell_crash(author, work, survivor))
+    @story.add(@narrator().tell_crash_during_save(author, work, survivor))
     return survivor
   }
 
   id = @crew.write(author, work)
-  @story.add(@district.tell_record(id, work))
+  @story.add(@narrator().tell_record(id, work))
   id
 }
 
@@ -132,20 +135,13 @@ fn Day.inspect_disputes(edit self) {
 }
 
 // Syncs everybody and reports what they see. Returns whether that passes the checks.
-fn Day.review(edit self, title: Str) -> Bool {
+fn Day.review(edit self, occasion: Occasion) -> Bool {
   @crew.sync(@crew.everybody())
   view = @crew.view(foreman)
-  @story.add(
-    "\n{title}, with everybody in sync\n{@district.report(@crew.history(foreman), view.value)}"
-  )
+  @story.add(@narrator().tell_review(occasion, @crew.history(foreman), view.value))
 
   fault = @find_fault()
-  @story.add(match fault {
-    none =>
-      "Checked: all agree, no work was lost, and undisputed terminals match the real wires\n\n"
-    some(message) => "Check failed: {message}\n\n"
-  })
-
+  @story.add(reports.tell_checks(fault))
   fault is none
 }
 
@@ -155,7 +151,7 @@ fn Day.find_fault(edit self) -> Text? {
     for id, work in @confirmed {
       history = @crew.history(author)
       if not history.has(id) or history.record(id).work != work {
-        return "{name} doesn't have {@district.id_text(id)}"
+        return "{name} doesn't have {@narrator().id_text(id)}"
       }
     }
 
