@@ -1,5 +1,7 @@
 // The records that one technician has. It only takes a record once it has all that the record's
-// author had, and it notes the clashes as each one comes in.
+// author had. This file stores them, and its parts find their clashes and the merge's sequence.
+part clashes, sequencing
+
 import ./chains as record_chains { Chain }
 import ./records { Author, Id, Record, Version, Work }
 
@@ -51,47 +53,6 @@ pub spec fn had(chains: [Chain], later: Id, earlier: Id) -> Bool {
     and record.seen.has(earlier)
 }
 
-pub spec fn depth(chains: [Chain], id: Id) -> Int {
-  if filed(chains, id) is some(record) { record.seen.total() } else { 0 }
-}
-
-pub spec fn ranks_below(chains: [Chain], a: Id, b: Id) -> Bool {
-  depth(chains, a) < depth(chains, b) or (depth(chains, a) == depth(chains, b) and a < b)
-}
-
-// Whether this lists each record once, by rank.
-pub spec fn is_sequence(chains: [Chain], order: [Id]) -> Bool {
-  (every id: Id { order.has(id) == (filed(chains, id) is not none) }) and is_ranked(chains, order)
-}
-
-// Whether a record is merged after `last`. Every record is after none.
-pub spec fn is_after(chains: [Chain], id: Id, last: Id?) -> Bool {
-  if last is some(other) { ranks_below(chains, other, id) } else { true }
-}
-
-// Whether this lists the records as far as `last`, by rank.
-pub spec fn is_sequence_through(chains: [Chain], order: [Id], last: Id?) -> Bool {
-  (every id: Id {
-    order.has(id) == (filed(chains, id) is not none and not is_after(chains, id, last))
-  }) and is_ranked(chains, order)
-}
-
-pub spec fn is_ranked(chains: [Chain], ids: [Id]) -> Bool {
-  every j in 0..ids.size {
-    every i in 0..j { ranks_below(chains, ids[i], ids[j]) }
-  }
-}
-
-// Two records clash if their work conflicts, and neither author had the other's.
-pub spec fn clash(chains: [Chain], a: Id, b: Id) -> Bool {
-  a != b
-    and filed(chains, a) is some(first)
-    and filed(chains, b) is some(second)
-    and not first.seen.has(b)
-    and not second.seen.has(a)
-    and (first.work.is_at_odds_with(second.work) or second.work.is_at_odds_with(first.work))
-}
-
 pub fn History.new(crew_size: Size) -> History {
   History { chains: List.filled(crew_size, Chain.new()) }
 }
@@ -108,12 +69,6 @@ pub fn History.has(self, id: Id) -> Bool {
 }
 
 pub fn History.record(self, id: Id) -> read Frozen<Record> { @chains[id.author].record(id.index) }
-
-fn History.depth(self, id: Id) -> Int {
-  claim result == depth(@chains, id)
-
-  @chains[id.author].depth(id.index)
-}
 
 // Whether a record is new, and everything that its author had is already here. It also has to be
 // deeper than all of those, as any record that a node writes is.
@@ -145,7 +100,7 @@ pub fn History.is_ready_for(self, record: Record) -> Bool {
   not @has(record.id())
 }
 
-// Lists the records that are here and not in a version.
+// Lists the records that are here and not in a version, sorted by id.
 pub fn History.missing_from(self, version: Version) -> List<Id> {
   claim every id: Id { result.has(id) == (@has(id) and not version.has(id)) }
   claim is_ascending(result)
@@ -223,131 +178,6 @@ pub fn History.add(edit self, record: Frozen<Record>) -> ignorable Id {
 
   note_clashes(edit @rivals, id, rivals)
   @first_of(id, rivals)
-}
-
-// Lists the records that conflict with this one, of those that its author didn't have.
-fn History.unseen_conflicts(self, record: Record) -> List<Id> {
-  claim every id: Id { result.has(id) == is_unseen_conflict(@chains, record, id) }
-
-  var conflicts = List<Id>()
-  for author, chain in @chains {
-    for index in record.seen.count(author)..chain.size() {
-      invariant every id: Id {
-        conflicts.has(id)
-          == (is_unseen_conflict(@chains, record, id)
-            and (id.author < author or (id.author == author and id.index < index)))
-      }
-
-      if record.work.conflicts_with(chain.record(index).work) {
-        conflicts.push(Id { author, index })
-      }
-    }
-  }
-
-  conflicts
-}
-
-spec fn is_unseen_conflict(chains: [Chain], record: Record, id: Id) -> Bool {
-  filed(chains, id) is some(other)
-    and not record.seen.has(id)
-    and record.work.is_at_odds_with(other.work)
-}
-
-fn History.first_of(self, id: Id, others: [Id]) -> Id {
-  claim result == id or others.has(result)
-  claim not ranks_below(@chains, id, result)
-  claim every other in others { not ranks_below(@chains, other, result) }
-
-  var first = id
-  for other in others {
-    if @comes_after(first, other) { first = other }
-  }
-
-  first
-}
-
-fn note_clashes(edit rivals: Map<Id, Id>, id: Id, others: [Id]) {
-  claim every key, rival in old rivals { rivals.get(key) is some(kept) and kept <= rival }
-  claim every other in others { rivals.get(id) is some(kept) and kept <= other }
-  claim every other in others { rivals.get(other) is some(kept) and kept <= id }
-  claim every key, rival in rivals {
-    (old rivals).get(key) == rival
-      or (key == id and others.has(rival))
-      or (rival == id and others.has(key))
-  }
-
-  for other in others {
-    note_rival(edit rivals, id, other)
-    note_rival(edit rivals, other, id)
-  }
-}
-
-// Keeping the lowest makes the answer the same whichever record arrives first.
-fn note_rival(edit rivals: Map<Id, Id>, id: Id, rival: Id) {
-  edit lowest = rivals.get_or_insert(id, rival)
-  if rival < lowest { lowest = rival }
-}
-
-// Lists every record after all those that its author had. The sequence depends only on the records.
-pub fn History.sequence(self) -> List<Id> {
-  claim is_sequence(@chains, result)
-
-  var ids = @missing_from(Version { counts: [] })
-  ids.sort_by_int(id => @depth(id))
-  ids
-}
-
-// Whether a record is merged after `last`. Every record comes after none.
-pub fn History.comes_after(self, id: Id, last: Id?) -> Bool {
-  claim result == is_after(@chains, id, last)
-
-  other = last else return true
-  (@depth(other), other) < (@depth(id), id)
-}
-
-// The rest of `sequence`. This doesn't go through the records that it leaves out.
-pub fn History.sequence_after(self, last: Id?) -> List<Id> {
-  claim every id: Id { result.has(id) == (@has(id) and is_after(@chains, id, last)) }
-  claim is_ranked(@chains, result)
-
-  counts = List.filled_by(@chains.size, author => @count_through(author, last))
-  var ids = @missing_from(Version { counts })
-  ids.sort_by_int(id => @depth(id))
-  ids
-}
-
-// How many of an author's records don't come after `last`.
-fn History.count_through(self, author: Author, last: Id?) -> Size {
-  claim every id: Id {
-    if id.author == author and @has(id) { is_after(@chains, id, last) == (id.index >= result) }
-  }
-
-  var count = @chains[author].size()
-  while count > 0 and @comes_after(Id { author, index: count - 1 }, last) { count -= 1 }
-
-  // An author had all of their own earlier records, so those are merged earlier still.
-  prove every id: Id {
-    if id.author == author and id.index < count - 1 {
-      had(@chains, Id { author, index: count - 1 }, id)
-    }
-  }
-
-  count
-}
-
-pub proof fn has_one_sequence(chains: [Chain], a: [Id], b: [Id]) {
-  require is_sequence(chains, a), is_sequence(chains, b)
-
-  claim a == b
-
-  same_members_sorted(a, b, (x, y) => ranks_below(chains, x, y))
-}
-
-// The rival that a record is reported with doesn't depend on which arrived first.
-pub proof fn same_records_same_rivals(a: History, b: History) {
-  require a.chains == b.chains
-
-  claim every id: Id { a.rivals.get(id) == b.rivals.get(id) }
 }
 
 pub spec fn is_version_of(chains: [Chain], version: Version) -> Bool {
