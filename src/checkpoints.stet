@@ -1,5 +1,6 @@
-// Keeps a merge up to date as its history grows. A record that arrives late can change the merge
-// from some point on, so this keeps a few earlier views, and goes back to one from before there.
+// Keeps a node's merge up to date as its history grows. A record that arrives late can change the
+// merge from some point on, so this keeps a few earlier views, and goes back to one from before
+// there.
 import ./history as histories { History, is_after }
 import ./merging { is_merge, is_merge_through }
 import ./plant { Plant }

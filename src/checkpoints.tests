@@ -15,7 +15,7 @@ fn Merger.add(edit self, record: Record) {
 // Reports and simulated days depend on the order of these two maps, which `==` ignores.
 fn Merger.check(edit self) {
   view = @checkpoints.catch_up(@plant, @history).value
-  fresh = merging.merge(@plant, @history)
+  fresh = merging.plain_merge(@plant, @history)
   expect view == fresh
   expect view.set_aside.keys() == fresh.set_aside.keys()
     and view.doubts.keys() == fresh.doubts.keys()

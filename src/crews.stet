@@ -62,7 +62,10 @@ pub fn Crew.view(edit self, author: Author) -> Frozen<View> {
 pub fn Crew.write(edit self, author: Author, work: Work) -> Id {
   edit device = @devices[author]
   id = device.node.write(work, edit device.journal) catch PowerCut(_) { panic("the power is on") }
-  @save(author)
+
+  // The node has flushed the record already, so this is only for the snapshot. Without it, a device
+  // that's been working offline would have all of that work to read again after a crash.
+  @flush_and_snapshot(author)
   id
 }
 
@@ -112,12 +115,12 @@ pub fn Crew.tick(edit self, online: [Author]) {
   }
 
   for author in online {
-    if happens(edit @rng, write_back) { @save(author) }
+    if happens(edit @rng, write_back) { @flush_and_snapshot(author) }
     if happens(edit @rng, @crash_chance) { @crash(author) }
   }
 }
 
-fn Crew.save(edit self, author: Author) {
+fn Crew.flush_and_snapshot(edit self, author: Author) {
   edit device = @devices[author]
   device.journal.flush() catch PowerCut(_) { panic("the power is on") }
   device.node.refresh_snapshot(edit device.snapshot, device.journal)
@@ -126,7 +129,7 @@ fn Crew.save(edit self, author: Author) {
 // Runs until these technicians have the same records, and have saved them.
 pub fn Crew.sync(edit self, members: [Author]) {
   while not @have_same_records(members) { @tick(members) }
-  for author in members { @save(author) }
+  for author in members { @flush_and_snapshot(author) }
 }
 
 fn Crew.have_same_records(self, members: [Author]) -> Bool {

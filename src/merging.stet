@@ -1,4 +1,5 @@
-// Merges a whole history into a view, and states the rules that every such view keeps.
+// Defines what it is to merge a history into a view, and states the rules that every such view
+// keeps. The merge that nodes run is in checkpoints.stet.
 part convergence, disputes, service
 
 import ./history as histories {
@@ -12,7 +13,9 @@ import ./troubles { trouble_on }
 import ./views { View, displaces, leaves_unseen }
 import ./wiring { Side, Terminal, Wiring }
 
-pub fn merge(plant: Plant, history: History) -> View {
+// Merges every record from the start. No node calls this. Tests and `simulate` judge the views that
+// come from checkpoints against it, so it has to stay apart from those.
+pub fn plain_merge(plant: Plant, history: History) -> View {
   claim is_merge(result, plant, history)
 
   var view = View.new(plant)

@@ -12,7 +12,7 @@ test "all day, each device shows what a plain model makes of its records" (seed:
 
 test "everybody ends with all confirmed work, and the same view of it" (seed: Int) {
   var day = any_day(seed, each(Habits.all), each(false, true))
-  fresh = merge(day.plant, day.crew.history(0))
+  fresh = plain_merge(day.plant, day.crew.history(0))
   for author in day.crew.everybody() {
     expect day.crew.view(author).value == fresh
     expect day.troubles(author) == day.troubles(0)
@@ -50,7 +50,7 @@ test "a job is only set aside for a clash, or for what was left in doubt" (seed:
   habits = each(Habits.all)
   var day = any_day(seed, habits)
   history = day.crew.history(0)
-  view = merge(district(), history)
+  view = plain_merge(district(), history)
   for id, reason in view.set_aside {
     if habits == :careful { expect not history.rivals.is_empty() }
     expect reason is not :misfit(_)

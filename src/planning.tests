@@ -2,7 +2,7 @@ import ./history { History }
 import ./samples { ann, written }
 import ./merging
 
-fn untouched(town: Town) -> View { merging.merge(town.plant, History.new(1)) }
+fn untouched(town: Town) -> View { merging.plain_merge(town.plant, History.new(1)) }
 
 test "a town has the lines that were asked for, and two in three are wired" {
   town = Town.new(8)

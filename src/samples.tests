@@ -64,5 +64,5 @@ pub fn served_district() -> Plant {
 }
 
 pub fn merged(records: [Record], plant: Plant = district()) -> View {
-  merging.merge(plant, history_of(records))
+  merging.plain_merge(plant, history_of(records))
 }

@@ -146,7 +146,7 @@ fn Day.review(edit self, occasion: Occasion) -> Bool {
 }
 
 fn Day.find_fault(edit self) -> Text? {
-  merged = merging.merge(@district.plant, @crew.history(foreman))
+  merged = merging.plain_merge(@district.plant, @crew.history(foreman))
   for author, name in @district.technicians.listed {
     for id, work in @confirmed {
       history = @crew.history(author)
