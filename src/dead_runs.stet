@@ -236,6 +236,7 @@ proof fn one_way_to_follow(wiring: Wiring, a: [Terminal], b: [Terminal]) {
 
   claim a == b
 
+  // A terminal has one way on, so the routes agree until the shorter one ends.
   same_so_far(wiring, a, b, min(a.size, b.size))
 }
 

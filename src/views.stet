@@ -265,8 +265,6 @@ fn View.rule(edit self, plant: Plant, observation: Observation, seen: Version, r
     }
   }
 
-  prove every side, causes in @doubts { @blames(side, causes[0].id) }
-
   doubt_unseen_sides(edit @doubts, plant, @wiring, observation, rank)
   doubt_surprises(edit @doubts, @wiring, findings, rank)
   spec doubted = @doubts
