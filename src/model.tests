@@ -1,5 +1,5 @@
-// A slow, plain reading of the rules in NOTES.md. It calls none of the merge's code, so that it can
-// judge it.
+// A slow, plain reading of the rules in README.md and NOTES.md. It calls none of the merge's code,
+// so that it can judge it.
 import ./nodes { Refusal }
 import ./records { Id, Record, ServiceOrder, Work }
 import ./troubles { Cut, Trouble }
