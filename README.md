@@ -9,7 +9,7 @@ each technician's device on a simulated network, where messages get lost and dev
   wires, or a customer's order. Its author **had** every record that was on their device at the time.
 - Two records **clash** if they name the same terminal and neither author had the other's. Neither
   wins: both are **set aside**, and change no connection. Two observations only clash if they
-  disagree, and orders never do.
+  disagree about a wire, and orders never do.
 - A set-aside record puts every terminal that it names in **dispute**. Each terminal has one side
   toward the exchange and one toward the house, and stays disputed while either is in doubt. A job
   that was built on a disputed terminal is set aside too.
@@ -155,8 +155,10 @@ So are these:
 - Each side that a set-aside record changes or reports on stays in doubt exactly until there's a
   ruling on it. A job that uses that terminal is set aside if its author had the record but no such
   ruling (src/merging.stet).
-- The only other doubts are the two under "Wires that nobody recorded". An accepted observation
-  makes the sides that it reports on hold what it found (src/views.stet).
+- So a pair that's claimed twice isn't spare, and is listed to inspect, at least until somebody who
+  had both jobs has looked (src/merging.stet).
+- An accepted observation makes the sides that it reports on hold what it found. It raises the two
+  doubts under "Wires that nobody recorded", and no others (src/views.stet, src/merging.stet).
 - A correct, accepted observation by somebody who had every set-aside record leaves its terminal
   undisputed and right, and any other that was so stays so (src/merging.stet).
 - Devices with the same records see the same thing, even if they've built on earlier merges or
